@@ -1,0 +1,24 @@
+# Notes
+
+## Open questions
+- **Which policies can a group have?** SPEC.md names none. There are three: refuse the newcomer,
+  displace a rival unless it's still implied, or displace it along with the choices that imply it.
+- **What if two groups' policies disagree about one edit?** The one that refuses wins, since a
+  refusal loses nothing.
+- **Can a label that's both chosen and implied be removed?** No: it's "still implied", so the removal
+  is refused, and the label stays chosen.
+- **Does a label have to be declared?** No. One that no rule mentions is accepted, so a typo is too.
+- **Is a label unusable if it only rules out every option of a required group?** It isn't reported.
+  "Its own implications" is read as two rivals among the label and what it implies. Any set that has
+  such a label is still refused.
+
+## What must always hold
+1. An accepted set has everything that its labels imply.
+2. An accepted set never has two labels that exclude each other, and has one from each group that
+   needs one.
+3. A label is there only if I chose it, or chose something that implies it, and its reason says which.
+4. A label that I remove is gone, or else I'm refused and told which of my choices still imply it.
+5. A label that I chose stays until I remove it, or add something that can't stand with it and the
+   group's policy lets it go. I'm told when that happens.
+6. A retired name is never in a set. It means its replacement wherever I use it.
+7. A label is reported as unusable exactly when it and its implications include two rivals.
