@@ -1,0 +1,107 @@
+// Works out which labels some choices bring with them, and why each is there.
+
+import ./implications { Implications }
+
+// Why a label is in a set. It may be both chosen and implied.
+pub data Reason {
+  is_chosen: Bool = false,
+  // The other chosen labels that imply it, directly or not, in the order that they were chosen.
+  implied_by: List<Text> = [],
+}
+
+Reason is Shown {
+  fn text(self) -> Text {
+    if @implied_by.is_empty() { return "chosen" }
+    "{if @is_chosen { "chosen, and " } else { "" }}implied by {@implied_by.join(", ")}"
+  }
+}
+
+// Some labels, each with its reason. They haven't been checked against any group.
+pub type Reasons = Map<Text, Reason>
+
+// Returns the chosen labels, followed by those that they imply.
+pub fn explain(implications: Implications, chosen: Set<Text>) -> Reasons {
+  claim explains(result, implications, chosen)
+
+  var reasons = Reasons()
+  for label in chosen {
+    invariant every other: Text {
+      reasons.has(other) == (chosen.has(other) and not _rest.has(other))
+    }
+
+    invariant every _, reason in reasons { reason.is_chosen and reason.implied_by.size == 0 }
+
+    reasons[label] = Reason { is_chosen: true }
+  }
+
+  for source in chosen {
+    invariant all_have_reasons(reasons)
+    invariant every label: Text { is_chosen(reasons, label) == chosen.has(label) }
+    invariant every label: Text {
+      every other: Text {
+        is_implied_by(reasons, label, other)
+          == (chosen.has(other)
+            and not _rest.has(other)
+            and other != label
+            and implications.leads_to(other, label))
+      }
+    }
+
+    add_support(edit reasons, source, implications.consequences(source))
+  }
+
+  reasons
+}
+
+fn add_support(edit reasons: Reasons, source: Str, consequences: Set<Text>) {
+  claim if all_have_reasons(old reasons) { all_have_reasons(reasons) }
+  claim every label: Text { is_chosen(reasons, label) == is_chosen(old reasons, label) }
+  claim every label: Text {
+    every other: Text {
+      is_implied_by(reasons, label, other)
+        == (is_implied_by(old reasons, label, other)
+          or (other == source and other != label and consequences.has(label)))
+    }
+  }
+
+  for label in consequences {
+    invariant every held: Text {
+      every other: Text {
+        is_implied_by(reasons, held, other)
+          == (is_implied_by(old reasons, held, other)
+            or (other == source
+              and other != held
+              and consequences.has(held)
+              and not _rest.has(held)))
+      }
+    }
+
+    if label != source {
+      reasons.get_or_insert(label, Reason {}).implied_by.push(source)
+    }
+  }
+}
+
+spec fn all_have_reasons(reasons: Reasons) -> Bool {
+  every _, reason in reasons { reason.is_chosen or reason.implied_by.size > 0 }
+}
+
+pub spec fn is_chosen(reasons: Reasons, label: Str) -> Bool {
+  reasons.get(label) is some(reason) and reason.is_chosen
+}
+
+pub spec fn is_implied_by(reasons: Reasons, label: Str, source: Str) -> Bool {
+  reasons.get(label) is some(reason) and reason.implied_by.has(source)
+}
+
+// Every label has a reason, and the reasons name all the choices that lead to it, and no others.
+pub spec fn explains(reasons: Reasons, implications: Implications, chosen: Set<Text>) -> Bool {
+  all_have_reasons(reasons)
+    and (every label: Text { is_chosen(reasons, label) == chosen.has(label) })
+    and every label: Text {
+      every source: Text {
+        is_implied_by(reasons, label, source)
+          == (chosen.has(source) and source != label and implications.leads_to(source, label))
+      }
+    }
+}
