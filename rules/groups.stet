@@ -1,0 +1,141 @@
+// Groups of labels that exclude each other. A label may be in several.
+
+import ./reasons { Reasons }
+import ./refusal { Conflict, Refusal, Rival }
+
+pub data Group { name: Text, labels: Set<Text>, is_required: Bool }
+
+// A group's position in `Groups.all`.
+pub type GroupId = Size
+
+// The two indexes let a check skip the groups that have nothing to do with its set.
+pub type Groups {
+  pub readonly all: List<Group>,
+  by_label: Map<Text, List<GroupId>>,
+  required: List<GroupId>,
+}
+  claim every label: Text {
+    every id: GroupId {
+      is_listed(@by_label, label, id) == (id < @all.size and @all[id].labels.has(label))
+    }
+  }
+  claim every id: GroupId {
+    @required.has(id) == (id < @all.size and @all[id].is_required)
+  }
+
+pub fn Groups.new() -> Groups {
+  claim result.all.is_empty()
+
+  Groups { all: [], by_label: Map(), required: [] }
+}
+
+pub fn Groups.add(edit self, take group: Group) {
+  claim identical(@all, old @all + [old group])
+
+  id = @all.size
+  for label in group.labels {
+    invariant every other: Text {
+      every listed: GroupId {
+        is_listed(@by_label, other, listed)
+          == (is_listed(old @by_label, other, listed)
+            or (listed == id and group.labels.has(other) and not _rest.has(other)))
+      }
+    }
+
+    @by_label.get_or_insert(label, []).push(id)
+  }
+
+  if group.is_required { @required.push(id) }
+  @all.push(group)
+}
+
+// Returns the groups that a label is in.
+pub fn Groups.of(self, label: Str) -> [GroupId] {
+  claim every id: GroupId { result.has(id) == @has(id, label) }
+
+  if @by_label.get(label) is some(ids) { ids } else { [] }
+}
+
+// Returns the one label that each group has among these, for the groups that have any.
+pub fn Groups.holders(self, labels: Reasons) -> Map<GroupId, Text> fails Conflict {
+  claim succeeds == @has_no_rivals(labels)
+  claim if succeeds {
+    every id: GroupId {
+      every label: Text {
+        (result.get(id) == label) == (labels.has(label) and @has(id, label))
+      }
+    }
+  }
+
+  var holders = Map<GroupId, Text>()
+  for label, reason in labels {
+    invariant every id: GroupId {
+      every other: Text {
+        (holders.get(id) == other)
+          == (labels.has(other) and not _rest.has(other) and @has(id, other))
+      }
+    }
+
+    spec before = holders
+    ids = @of(label)
+    for at, id in ids {
+      invariant every held: GroupId {
+        every other: Text {
+          (holders.get(held) == other)
+            == (before.get(held) == other or (other == label and ids[..at].has(held)))
+        }
+      }
+
+      if holders.get(id) is some(holder) and holder != label {
+        first = Rival { label: holder, reason: labels[holder] }
+        fail Conflict { group: @all[id].name, first, second: Rival { label, reason } }
+      }
+
+      holders[id] = label
+    }
+  }
+
+  holders
+}
+
+// Refuses labels that include two from one group, or none from a required one.
+pub fn Groups.check(self, labels: Reasons) fails Refusal {
+  claim succeeds == (@has_no_rivals(labels) and @has_all_required(labels))
+
+  holders = @holders(labels) catch conflict { fail :conflict(conflict) }
+  for id in @required {
+    if not holders.has(id) { fail :missing(@all[id].name, @all[id].labels.keys()) }
+  }
+
+  prove every id, group in @all {
+    if group.is_required {
+      @required.has(id) and holders.get(id) is some(label) and labels.has(label) and @has(id, label)
+    }
+  }
+}
+
+spec fn is_listed(by_label: Map<Text, List<GroupId>>, label: Str, id: GroupId) -> Bool {
+  by_label.get(label) is some(ids) and ids.has(id)
+}
+
+pub spec fn Groups.has(self, id: Int, label: Str) -> Bool {
+  0 <= id < @all.size and @all[id].labels.has(label)
+}
+
+pub spec fn Groups.are_rivals(self, a: Str, b: Str) -> Bool {
+  a != b and any id in 0..@all.size { @has(id, a) and @has(id, b) }
+}
+
+pub spec fn Groups.has_no_rivals(self, labels: Reasons) -> Bool {
+  every a, _ in labels {
+    every b, _ in labels { not @are_rivals(a, b) }
+  }
+}
+
+pub spec fn Groups.has_all_required(self, labels: Reasons) -> Bool {
+  every id, group in @all {
+    if group.is_required {
+      any label, _ in labels { @has(id, label) }
+    }
+  }
+}

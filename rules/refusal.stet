@@ -1,0 +1,28 @@
+// Why a set or an edit isn't accepted.
+
+import ./reasons { Reason }
+
+pub type Refusal =
+  // Two labels of one group would be in the set together.
+  | conflict(Conflict)
+  // A group that needs exactly one of its options would have none.
+  | missing(group: Text, options: List<Text>)
+
+pub data Conflict { group: Text, first: Rival, second: Rival }
+
+// One side of a conflict. Its reason names the choices that are responsible for it.
+pub data Rival { label: Text, reason: Reason }
+
+Refusal is Shown {
+  fn text(self) -> Text {
+    match self {
+      :conflict(Conflict { group, first, second }) =>
+        "{first} and {second} exclude each other in {group}"
+      :missing(group, options) => "{group} needs one of {options.join(", ")}"
+    }
+  }
+}
+
+Rival is Shown {
+  fn text(self) -> Text { "{@label} ({@reason})" }
+}
