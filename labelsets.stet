@@ -7,41 +7,18 @@ import ./rules/groups { Group, Groups }
 import ./rules/implications { Implications }
 import ./rules/reasons { Reasons, explain }
 import ./rules/refusal
+import ./rules/renames { Renames }
+import ./rules/rule
 
+pub type Rule = rule.Rule
+pub type BadRule = rule.BadRule
 pub type Reason = reasons.Reason
 pub type Refusal = refusal.Refusal
 pub type Conflict = refusal.Conflict
 pub type Rival = refusal.Rival
 
-pub type Rule =
-  // A set that has the first label has the second too.
-  | implies(label: Text, implied: Text)
-  // A set can't have both. This is a group of two, whose name is "first/second".
-  | excludes(first: Text, second: Text)
-  | at_most_one(group: Text, labels: List<Text>)
-  | exactly_one(group: Text, labels: List<Text>)
-
-// A mistake in the rules themselves.
-pub type BadRule =
-  // Two groups have this name. Whoever meant them as one would get sets with a label from each.
-  | duplicate_group(name: Text)
-  // A group needs exactly one label and lists none, so every set would be refused.
-  | no_options(group: Text)
-  // A label is said to exclude itself, which would look like a ban and not be one.
-  | excludes_itself(label: Text)
-
-BadRule is Shown {
-  fn text(self) -> Text {
-    match self {
-      :duplicate_group(name) => "two groups are named {name}"
-      :no_options(group) => "{group} needs exactly one label, but lists none"
-      :excludes_itself(label) => "{label} can't exclude itself"
-    }
-  }
-}
-
 // Rules that are ready to use, on any number of sets.
-pub type Rules { implications: Implications, groups: Groups }
+pub type Rules { renames: Renames, implications: Implications, groups: Groups }
 
 // A set of labels that some rules have accepted.
 pub type LabelSet {
@@ -64,7 +41,12 @@ pub fn LabelSet.chosen(self) -> List<Text> {
 pub fn Rules.new(declared: [Rule]) -> Rules fails BadRule {
   check_group_names(declared)
 
-  var rules = Rules { implications: Implications.new(), groups: Groups.new() }
+  var rules = Rules {
+    renames: Renames.new(declared),
+    implications: Implications.new(),
+    groups: Groups.new(),
+  }
+
   for rule in declared { rules.declare(rule) }
   rules
 }
@@ -80,9 +62,11 @@ fn check_group_names(declared: [Rule]) fails BadRule {
 
 fn Rules.declare(edit self, rule: Rule) fails BadRule {
   match rule {
-    :implies(label, implied) => @implications.add(label, implied)
+    :implies(label, implied) =>
+      @implications.add(@renames.current(label), @renames.current(implied))
     :excludes(first, second) => {
-      if first == second { fail :excludes_itself(first) }
+      label = @renames.current(first)
+      if label == @renames.current(second) { fail :excludes_itself(label) }
       @add_group("{first}/{second}", [first, second], is_required: false)
     }
     :at_most_one(name, labels) => @add_group(name, labels, is_required: false)
@@ -90,16 +74,20 @@ fn Rules.declare(edit self, rule: Rule) fails BadRule {
       if labels.is_empty() { fail :no_options(name) }
       @add_group(name, labels, is_required: true)
     }
+    :retired(_, _) => {}  // These were read first, since the other rules may use retired names.
   }
 }
 
 fn Rules.add_group(edit self, name: Str, labels: [Text], is_required: Bool) {
-  @groups.add(Group { name, labels: Set.of(labels), is_required })
+  @groups.add(Group { name, labels: @renames.current_set(labels), is_required })
 }
+
+// Returns the label that a name means today, as a search for a retired name needs.
+pub fn Rules.current_name(self, name: Str) -> Str { @renames.current(name) }
 
 // Returns the set that these choices make, or says why they make none.
 pub fn Rules.check(self, chosen: [Text]) -> LabelSet fails Refusal {
-  labels = explain(@implications, Set.of(chosen))
+  labels = explain(@implications, @renames.current_set(chosen))
   @groups.check(labels)
   LabelSet { reasons: labels }
 }

@@ -1,0 +1,128 @@
+// Retired names, and the labels that have replaced them.
+
+import ./rule { BadRule, Rule }
+
+// Each retired name maps straight to the end of its chain of replacements.
+pub type Renames { current_names: Map<Text, Text> }
+
+pub fn Renames.new(declared: [Rule]) -> Renames fails BadRule {
+  // A name means what its replacement means, and what it means is never a retired name.
+  claim if succeeds {
+    every rule in declared {
+      if rule is :retired(name, next) { result.current(name) == result.current(next) }
+    }
+  }
+
+  claim if succeeds {
+    every name: Text { not is_retired(declared, result.current(name)) }
+  }
+
+  // Any other name means itself.
+  claim if succeeds {
+    every name: Text { is_retired(declared, name) or result.current(name) == name }
+  }
+
+  Renames { current_names: follow_chains(replacements(declared)) }
+}
+
+// Returns the label that a name means today.
+pub fn Renames.current(self, name: Str) -> Str { current_name(@current_names, name) }
+
+// Returns the labels that some names mean today, in order and without repeats.
+pub fn Renames.current_set(self, names: [Text]) -> Set<Text> {
+  claim every label: Text { result.has(label) == @is_named(names, label) }
+
+  var labels = Set<Text>()
+  for name in names { labels.add(@current(name)) }
+  labels
+}
+
+fn current_name(current_names: Map<Text, Text>, name: Str) -> Str {
+  current_names.get(name) else name
+}
+
+// Returns each retired name's declared replacement, which may be retired too.
+fn replacements(declared: [Rule]) -> Map<Text, Text> fails BadRule {
+  claim if succeeds {
+    every name: Text { result.has(name) == is_retired(declared, name) }
+  }
+
+  claim if succeeds {
+    every rule in declared {
+      if rule is :retired(name, next) { result.get(name) == next }
+    }
+  }
+
+  var found = Map<Text, Text>()
+  for at, rule in declared {
+    invariant every name: Text { found.has(name) == is_retired(declared[..at], name) }
+    invariant every done in declared[..at] {
+      if done is :retired(name, next) { found.get(name) == next }
+    }
+
+    :retired(name, next) = rule else continue
+    if found.get_or_insert(name, next) != next { fail :retired_twice(name) }
+  }
+
+  found
+}
+
+// Returns where each name's chain ends. It follows each link once, however many chains share it.
+fn follow_chains(links: Map<Text, Text>) -> Map<Text, Text> fails BadRule {
+  claim if succeeds {
+    are_chain_ends(result, links) and every name, _ in links { result.has(name) }
+  }
+
+  var ends = Map<Text, Text>(), unfollowed = copy links
+  for start, _ in links {
+    invariant are_chain_ends(ends, links)
+    invariant every name, _ in links { _rest.has(name) or ends.has(name) }
+    invariant every name, next in unfollowed { links.get(name) == next and not ends.has(name) }
+
+    var chain = Set<Text>(), last = start
+    while unfollowed.swap_remove(last) is some(next) {
+      decreases unfollowed.size
+      invariant last == start or chain.has(start)
+      invariant every name, to in unfollowed {
+        links.get(name) == to and not ends.has(name) and not chain.has(name)
+      }
+
+      invariant every name in chain {
+        not ends.has(name) and links.get(name) is some(to) and (to == last or chain.has(to))
+      }
+
+      chain.add(last)
+      last = next
+    }
+
+    // A link that was followed before is in an earlier chain, or else this one has looped back.
+    if links.has(last) { last = ends.get(last) else fail :retired_in_cycle(last) }
+    spec before = ends
+    for name in chain {
+      invariant every other: Text {
+        ends.get(other)
+          == if chain.has(other) and not _rest.has(other) { some(last) } else { before.get(other) }
+      }
+
+      ends[name] = last
+    }
+  }
+
+  ends
+}
+
+// Each of these ends is a name with no link, and is also where the next name in the chain ends.
+spec fn are_chain_ends(ends: Map<Text, Text>, links: Map<Text, Text>) -> Bool {
+  every name, end in ends {
+    not links.has(end) and links.get(name) is some(next) and current_name(ends, next) == end
+  }
+}
+
+pub spec fn is_retired(declared: [Rule], name: Str) -> Bool {
+  any rule in declared { rule is :retired(retired, _) and retired == name }
+}
+
+// Whether one of the names means this label.
+pub spec fn Renames.is_named(self, names: [Text], label: Str) -> Bool {
+  any name in names { @current(name) == label }
+}

@@ -1,0 +1,45 @@
+import labelsets { Conflict, Reason, Rule, Rules }
+
+test "a retired name is replaced, and merges with its replacement" {
+  set = Rules.new([:retired("defect", "bug")]).check(["defect", "ui", "bug"])
+  expect set.labels() == ["bug", "ui"]
+  expect set.reasons["bug"] == Reason { is_chosen: true }
+}
+
+test "a chain of replacements is followed to its end, in whatever order it's declared" {
+  var declared: List<Rule> = [:retired("a", "b"), :retired("b", "c"), :retired("c", "d")]
+  declared.swap(0, each(0..3))
+  declared.swap(1, each(1..3))
+  rules = Rules.new(declared)
+  expect ["a", "b", "c", "d"].all(name => rules.current_name(name) == "d")
+}
+
+test "rules that use a retired name apply to its replacement" {
+  rules = Rules.new([
+    :implies("defect", "todo"),
+    :excludes("defect", "feature"),
+    :exactly_one("kind", ["defect", "bug", "chore"]),
+    :retired("defect", "bug"),
+    :retired("todo", "open"),
+  ])
+
+  expect rules.check(["bug"]).labels() == ["bug", "open"]
+  expect rules.check(["bug", "feature"]) fails :conflict(Conflict { group: "defect/feature", .. })
+  expect rules.check([]) fails :missing("kind", ["bug", "chore"])
+}
+
+test "a name can have only one replacement" {
+  expect Rules.new([:retired("a", "b"), :retired("a", "c")]) fails :retired_twice("a")
+  expect Rules.new([:retired("a", "b"), :retired("a", "b")]).current_name("a") == "b"
+}
+
+test "a cycle of replacements is refused, by a name that's on the cycle" {
+  expect Rules.new([:retired("a", "a")]) fails :retired_in_cycle("a")
+
+  declared: List<Rule> = [:retired("tail", "a"), :retired("a", "b"), :retired("b", "a")]
+  expect Rules.new(declared) fails :retired_in_cycle("a")
+}
+
+test "a pair that excludes each other can't be merged" {
+  expect Rules.new([:excludes("a", "b"), :retired("a", "b")]) fails :excludes_itself("b")
+}
