@@ -16,6 +16,7 @@ pub type Reason = reasons.Reason
 pub type Refusal = refusal.Refusal
 pub type Conflict = refusal.Conflict
 pub type Rival = refusal.Rival
+pub type Renamed = renames.Renamed
 
 // Rules that are ready to use, on any number of sets.
 pub type Rules { renames: Renames, implications: Implications, groups: Groups }
@@ -27,6 +28,9 @@ pub type LabelSet {
 }
 
 LabelSet is Equal
+
+// The set after an edit, and what was done to the user's choices that they didn't ask for.
+pub data Outcome { set: LabelSet, renamed: List<Renamed> }
 
 pub fn LabelSet.has(self, label: Str) -> Bool { @reasons.has(label) }
 
@@ -90,4 +94,30 @@ pub fn Rules.check(self, chosen: [Text]) -> LabelSet fails Refusal {
   labels = explain(@implications, @renames.current_set(chosen))
   @groups.check(labels)
   LabelSet { reasons: labels }
+}
+
+// Adds and removes labels in one step, which is accepted or refused as a whole. Only the result has
+// to satisfy the rules, so an edit can mend choices that were saved under older ones.
+pub fn Rules.apply(self, chosen: [Text], add: [Text] = [], remove: [Text] = []) -> Outcome
+    fails Refusal {
+  added = @renames.current_set(add)
+  removed = @renames.current_set(remove)
+  for label in removed {
+    if added.has(label) { fail :added_and_removed(label) }
+  }
+
+  kept = @renames.current_set(chosen).difference(removed)
+  labels = explain(@implications, kept.union(added))
+  check_removed(labels, removed)
+  @groups.check(labels)
+  Outcome {
+    set: LabelSet { reasons: labels },
+    renamed: @renames.retired_among(chosen + add + remove),
+  }
+}
+
+fn check_removed(labels: Reasons, removed: Set<Text>) fails Refusal {
+  for label in removed {
+    if labels.get(label) is some(reason) { fail :still_implied(label, reason.implied_by) }
+  }
 }

@@ -7,6 +7,10 @@ pub type Refusal =
   | conflict(Conflict)
   // A group that needs exactly one of its options would have none.
   | missing(group: Text, options: List<Text>)
+  // A label can't be removed while these chosen labels imply it.
+  | still_implied(label: Text, by: List<Text>)
+  // One edit both adds and removes a label, perhaps under different names.
+  | added_and_removed(label: Text)
 
 pub data Conflict { group: Text, first: Rival, second: Rival }
 
@@ -19,6 +23,8 @@ Refusal is Shown {
       :conflict(Conflict { group, first, second }) =>
         "{first} and {second} exclude each other in {group}"
       :missing(group, options) => "{group} needs one of {options.join(", ")}"
+      :still_implied(label, by) => "{label} is still implied by {by.join(", ")}"
+      :added_and_removed(label) => "{label} is both added and removed"
     }
   }
 }

@@ -5,6 +5,8 @@ import ./rule { BadRule, Rule }
 // Each retired name maps straight to the end of its chain of replacements.
 pub type Renames { current_names: Map<Text, Text> }
 
+pub data Renamed { name: Text, replacement: Text }
+
 pub fn Renames.new(declared: [Rule]) -> Renames fails BadRule {
   // A name means what its replacement means, and what it means is never a retired name.
   claim if succeeds {
@@ -35,6 +37,12 @@ pub fn Renames.current_set(self, names: [Text]) -> Set<Text> {
   var labels = Set<Text>()
   for name in names { labels.add(@current(name)) }
   labels
+}
+
+// Returns each of these names that's retired, once, with the label that it means today.
+pub fn Renames.retired_among(self, names: [Text]) -> List<Renamed> {
+  retired = Set.of(names.filter(name => @current_names.has(name)))
+  retired.map(name => Renamed { name, replacement: @current(name) })
 }
 
 fn current_name(current_names: Map<Text, Text>, name: Str) -> Str {
