@@ -3,6 +3,7 @@
 
 pub module
 
+import ./rules/contests { Contests }
 import ./rules/groups { Group, Groups }
 import ./rules/implications { Implications }
 import ./rules/reasons { Reasons, explain }
@@ -11,11 +12,13 @@ import ./rules/renames { Renames }
 import ./rules/rule
 
 pub type Rule = rule.Rule
+pub type Policy = rule.Policy
 pub type BadRule = rule.BadRule
 pub type Reason = reasons.Reason
 pub type Refusal = refusal.Refusal
 pub type Conflict = refusal.Conflict
 pub type Rival = refusal.Rival
+pub type Displaced = contests.Displaced
 pub type Renamed = renames.Renamed
 
 // Rules that are ready to use, on any number of sets.
@@ -30,7 +33,7 @@ pub type LabelSet {
 LabelSet is Equal
 
 // The set after an edit, and what was done to the user's choices that they didn't ask for.
-pub data Outcome { set: LabelSet, renamed: List<Renamed> }
+pub data Outcome { set: LabelSet, displaced: List<Displaced>, renamed: List<Renamed> }
 
 pub fn LabelSet.has(self, label: Str) -> Bool { @reasons.has(label) }
 
@@ -58,7 +61,7 @@ pub fn Rules.new(declared: [Rule]) -> Rules fails BadRule {
 fn check_group_names(declared: [Rule]) fails BadRule {
   var names = Set<Text>()
   for rule in declared {
-    if rule is :at_most_one(name, _) | :exactly_one(name, _) and not names.add(name) {
+    if rule is :at_most_one(name, _, _) | :exactly_one(name, _, _) and not names.add(name) {
       fail :duplicate_group(name)
     }
   }
@@ -68,22 +71,22 @@ fn Rules.declare(edit self, rule: Rule) fails BadRule {
   match rule {
     :implies(label, implied) =>
       @implications.add(@renames.current(label), @renames.current(implied))
-    :excludes(first, second) => {
+    :excludes(first, second, policy) => {
       label = @renames.current(first)
       if label == @renames.current(second) { fail :excludes_itself(label) }
-      @add_group("{first}/{second}", [first, second], is_required: false)
+      @add_group("{first}/{second}", [first, second], policy, is_required: false)
     }
-    :at_most_one(name, labels) => @add_group(name, labels, is_required: false)
-    :exactly_one(name, labels) => {
+    :at_most_one(name, labels, policy) => @add_group(name, labels, policy, is_required: false)
+    :exactly_one(name, labels, policy) => {
       if labels.is_empty() { fail :no_options(name) }
-      @add_group(name, labels, is_required: true)
+      @add_group(name, labels, policy, is_required: true)
     }
     :retired(_, _) => {}  // These were read first, since the other rules may use retired names.
   }
 }
 
-fn Rules.add_group(edit self, name: Str, labels: [Text], is_required: Bool) {
-  @groups.add(Group { name, labels: @renames.current_set(labels), is_required })
+fn Rules.add_group(edit self, name: Str, labels: [Text], policy: Policy, is_required: Bool) {
+  @groups.add(Group { name, labels: @renames.current_set(labels), is_required, policy })
 }
 
 // Returns the label that a name means today, as a search for a retired name needs.
@@ -107,11 +110,17 @@ pub fn Rules.apply(self, chosen: [Text], add: [Text] = [], remove: [Text] = []) 
   }
 
   kept = @renames.current_set(chosen).difference(removed)
-  labels = explain(@implications, kept.union(added))
+  contested = Contests.find(@groups, explain(@implications, kept), explain(@implications, added))
+  displaced = contested.displaced(@groups)
+  labels = explain(@implications, kept.filter(label => not displaced.has(label)).union(added))
+
+  // A removal that fails may leave a conflict too, so it's reported first, as the cause.
   check_removed(labels, removed)
+  contested.check(@groups, labels)
   @groups.check(labels)
   Outcome {
     set: LabelSet { reasons: labels },
+    displaced: displaced.values(),
     renamed: @renames.retired_among(chosen + add + remove),
   }
 }

@@ -2,8 +2,9 @@
 
 import ./reasons { Reasons }
 import ./refusal { Conflict, Refusal, Rival }
+import ./rule { Policy }
 
-pub data Group { name: Text, labels: Set<Text>, is_required: Bool }
+pub data Group { name: Text, labels: Set<Text>, is_required: Bool, policy: Policy }
 
 // A group's position in `Groups.all`.
 pub type GroupId = Size
@@ -57,7 +58,7 @@ pub fn Groups.of(self, label: Str) -> [GroupId] {
 }
 
 // Returns the one label that each group has among these, for the groups that have any.
-pub fn Groups.holders(self, labels: Reasons) -> Map<GroupId, Text> fails Conflict {
+pub fn Groups.holders(self, labels: Reasons) -> Map<GroupId, Text> fails Refusal {
   claim succeeds == @has_no_rivals(labels)
   claim if succeeds {
     every id: GroupId {
@@ -88,7 +89,7 @@ pub fn Groups.holders(self, labels: Reasons) -> Map<GroupId, Text> fails Conflic
 
       if holders.get(id) is some(holder) and holder != label {
         first = Rival { label: holder, reason: labels[holder] }
-        fail Conflict { group: @all[id].name, first, second: Rival { label, reason } }
+        fail :conflict(Conflict { group: @all[id].name, first, second: Rival { label, reason } })
       }
 
       holders[id] = label
@@ -102,7 +103,7 @@ pub fn Groups.holders(self, labels: Reasons) -> Map<GroupId, Text> fails Conflic
 pub fn Groups.check(self, labels: Reasons) fails Refusal {
   claim succeeds == (@has_no_rivals(labels) and @has_all_required(labels))
 
-  holders = @holders(labels) catch conflict { fail :conflict(conflict) }
+  holders = @holders(labels)
   for id in @required {
     if not holders.has(id) { fail :missing(@all[id].name, @all[id].labels.keys()) }
   }

@@ -4,11 +4,20 @@ pub type Rule =
   // A set that has the first label has the second too.
   | implies(label: Text, implied: Text)
   // A set can't have both. This is a group of two, whose name is "first/second".
-  | excludes(first: Text, second: Text)
-  | at_most_one(group: Text, labels: List<Text>)
-  | exactly_one(group: Text, labels: List<Text>)
+  | excludes(first: Text, second: Text, policy: Policy)
+  | at_most_one(group: Text, labels: List<Text>, policy: Policy)
+  | exactly_one(group: Text, labels: List<Text>, policy: Policy)
   // The name now means its replacement, in saved choices, in edits and in the other rules.
   | retired(name: Text, replacement: Text)
+
+// What a group does when an edit brings in a rival of the label that it holds.
+pub type Policy =
+  // The edit is refused, unless its own removals take the holder away.
+  | refuse
+  // The holder is dropped. If a choice that stays still implies it, the edit is refused.
+  | displace
+  // The holder is dropped, along with every choice that implies it.
+  | cascade
 
 // A mistake in the rules themselves.
 pub type BadRule =

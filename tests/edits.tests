@@ -68,13 +68,13 @@ test "a retired name is replaced wherever an edit meets it, and reported once" {
 }
 
 test "a required label can be swapped in one edit, but not just removed" {
-  rules = Rules.new([:exactly_one("size", ["S", "M"])])
+  rules = Rules.new([:exactly_one("size", ["S", "M"], :refuse)])
   expect rules.apply(["S"], add: ["M"], remove: ["S"]).set.labels() == ["M"]
   expect rules.apply(["S"], remove: ["S"]) fails :missing("size", ["S", "M"])
 }
 
 test "choices that break newer rules are refused until an edit mends them" {
-  rules = Rules.new([:excludes("a", "b")])
+  rules = Rules.new([:excludes("a", "b", :refuse)])
   expect rules.apply(["a", "b"], add: ["c"]) fails :conflict(Conflict { group: "a/b", .. })
   expect rules.apply(["a", "b"], remove: ["a"]).set.labels() == ["b"]
 }

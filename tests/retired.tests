@@ -17,8 +17,8 @@ test "a chain of replacements is followed to its end, in whatever order it's dec
 test "rules that use a retired name apply to its replacement" {
   rules = Rules.new([
     :implies("defect", "todo"),
-    :excludes("defect", "feature"),
-    :exactly_one("kind", ["defect", "bug", "chore"]),
+    :excludes("defect", "feature", :refuse),
+    :exactly_one("kind", ["defect", "bug", "chore"], :refuse),
     :retired("defect", "bug"),
     :retired("todo", "open"),
   ])
@@ -41,5 +41,5 @@ test "a cycle of replacements is refused, by a name that's on the cycle" {
 }
 
 test "a pair that excludes each other can't be merged" {
-  expect Rules.new([:excludes("a", "b"), :retired("a", "b")]) fails :excludes_itself("b")
+  expect Rules.new([:excludes("a", "b", :refuse), :retired("a", "b")]) fails :excludes_itself("b")
 }
