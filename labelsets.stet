@@ -35,6 +35,9 @@ LabelSet is Equal
 // The set after an edit, and what was done to the user's choices that they didn't ask for.
 pub data Outcome { set: LabelSet, displaced: List<Displaced>, renamed: List<Renamed> }
 
+// A label that no set can have, and a conflict that choosing it would cause.
+pub data Unusable { label: Text, conflict: Conflict }
+
 pub fn LabelSet.has(self, label: Str) -> Bool { @reasons.has(label) }
 
 // Returns every label, whether it's chosen or implied. These are the ones to show and search.
@@ -129,4 +132,22 @@ fn check_removed(labels: Reasons, removed: Set<Text>) fails Refusal {
   for label in removed {
     if labels.get(label) is some(reason) { fail :still_implied(label, reason.implied_by) }
   }
+}
+
+// Finds the labels that imply one of their own rivals, or two labels that exclude each other.
+pub fn Rules.unusable(self) -> List<Unusable> {
+  var found = List<Unusable>()
+  for label in @implications.sources() {
+    if @own_conflict(label) is some(conflict) { found.push(Unusable { label, conflict }) }
+  }
+
+  found
+}
+
+fn Rules.own_conflict(self, label: Str) -> Conflict? {
+  _ = @groups.holders(explain(@implications, Set<Text>.of([label]))) catch conflict {
+    return conflict
+  }
+
+  none
 }

@@ -18,7 +18,7 @@ pub data Displaced { label: Text, by: Text, group: Text }
 // Rivals that arrive together are refused under any policy, since neither is the newer one.
 pub fn Contests.find(groups: Groups, take held: Reasons, take incoming: Reasons) -> Contests
     fails Refusal {
-  newcomers = groups.holders(incoming)
+  newcomers = groups.holders(incoming) catch conflict { fail :conflict(conflict) }
   var contests = List<Contest>()
   for holder, _ in held {
     for group in groups.of(holder) {

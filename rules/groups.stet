@@ -58,7 +58,7 @@ pub fn Groups.of(self, label: Str) -> [GroupId] {
 }
 
 // Returns the one label that each group has among these, for the groups that have any.
-pub fn Groups.holders(self, labels: Reasons) -> Map<GroupId, Text> fails Refusal {
+pub fn Groups.holders(self, labels: Reasons) -> Map<GroupId, Text> fails Conflict {
   claim succeeds == @has_no_rivals(labels)
   claim if succeeds {
     every id: GroupId {
@@ -89,7 +89,7 @@ pub fn Groups.holders(self, labels: Reasons) -> Map<GroupId, Text> fails Refusal
 
       if holders.get(id) is some(holder) and holder != label {
         first = Rival { label: holder, reason: labels[holder] }
-        fail :conflict(Conflict { group: @all[id].name, first, second: Rival { label, reason } })
+        fail Conflict { group: @all[id].name, first, second: Rival { label, reason } }
       }
 
       holders[id] = label
@@ -103,7 +103,7 @@ pub fn Groups.holders(self, labels: Reasons) -> Map<GroupId, Text> fails Refusal
 pub fn Groups.check(self, labels: Reasons) fails Refusal {
   claim succeeds == (@has_no_rivals(labels) and @has_all_required(labels))
 
-  holders = @holders(labels)
+  holders = @holders(labels) catch conflict { fail :conflict(conflict) }
   for id in @required {
     if not holders.has(id) { fail :missing(@all[id].name, @all[id].labels.keys()) }
   }

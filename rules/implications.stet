@@ -22,6 +22,9 @@ pub fn Implications.add(edit self, label: Str, implied: Str) {
   @direct.get_or_insert(label, []).push(implied)
 }
 
+// Returns the labels that imply something, in the order that they were declared.
+pub fn Implications.sources(self) -> List<Text> { @direct.keys() }
+
 // Returns a label and all that it implies, nearest first.
 pub fn Implications.consequences(self, start: Str) -> Set<Text> {
   claim every label: Text { result.has(label) == @leads_to(start, label) }
