@@ -1,0 +1,205 @@
+// Compares the package with a slow, plain model, on random rules and edits over a few names. The
+// model shares only the types of the rules with the package.
+
+import labelsets { LabelSet, Policy, Refusal, Rule, Rules }
+import random
+
+const names: List<Text> = ["a", "b", "c", "d", "e", "f", "g"]
+
+data Group { name: Text, labels: List<Text>, is_required: Bool, policy: Policy }
+type Model { declared: List<Rule> }
+
+fn Model.current(self, name: Str) -> Text {
+  for rule in @declared {
+    if rule is :retired(from, to) and from == name { return @current(to) }
+  }
+
+  name
+}
+
+fn Model.all_current(self, given: [Text]) -> List<Text> {
+  var labels = List<Text>()
+  for name in given { labels.push_unique(@current(name)) }
+  labels
+}
+
+fn Model.closure(self, chosen: [Text]) -> List<Text> {
+  var labels = copy chosen
+  loop {
+    size = labels.size
+    for rule in @declared {
+      if rule is :implies(from, to) and labels.has(@current(from)) {
+        labels.push_unique(@current(to))
+      }
+    }
+
+    if labels.size == size { return labels }
+  }
+}
+
+fn Model.supports(self, chosen: [Text], label: Str) -> List<Text> {
+  chosen.filter(choice => choice != label and @closure([choice]).has(label))
+}
+
+fn Model.groups(self) -> List<Group> {
+  @declared.filter_map(rule => match rule {
+    :excludes(a, b, policy) => some(@group("{a}/{b}", [a, b], false, policy))
+    :at_most_one(name, labels, policy) => some(@group(name, labels, false, policy))
+    :exactly_one(name, labels, policy) => some(@group(name, labels, true, policy))
+    else => none
+  })
+}
+
+fn Model.group(self, name: Str, labels: [Text], is_required: Bool, policy: Policy) -> Group {
+  Group { name, labels: @all_current(labels), is_required, policy }
+}
+
+// Returns the groups that have one of our labels, and a different one of theirs.
+fn Model.clashes(self, ours: [Text], theirs: [Text]) -> List<Group> {
+  @groups().filter(group => {
+    ours.any(a => theirs.any(b => a != b and group.labels.has(a) and group.labels.has(b)))
+  })
+}
+
+fn Model.unfilled(self, labels: [Text]) -> List<Group> {
+  @groups().filter(group => group.is_required and not labels.any(label => group.labels.has(label)))
+}
+
+fn Model.is_displaced(self, choice: Text, incoming: [Text]) -> Bool {
+  @clashes([choice], incoming).any(group => group.policy == :displace)
+    or @clashes(@closure([choice]), incoming).any(group => group.policy == :cascade)
+}
+
+fn Model.unusable(self) -> List<Text> {
+  @all_current(names).filter(label => not @clashes(@closure([label]), @closure([label])).is_empty())
+}
+
+// Covers the mistakes that `any_rule` can make. Cycles are found first, since `current` would loop.
+fn Model.has_bad_rule(self) -> Bool {
+  links = @declared.filter_map(rule => if rule is :retired(a, b) { some((a, b)) } else { none })
+  if links.any(x => links.any(y => x.0 == y.0 and x.1 != y.1)) { return true }
+
+  var cycle = copy links
+  for _ in links { cycle = cycle.filter(x => cycle.any(y => y.0 == x.1)) }
+  cycle.size > 0 or @declared.any(rule => rule is :excludes(a, b, _) and @current(a) == @current(b))
+}
+
+// What an edit should leave, and every fault that it could be refused for.
+data Prediction { chosen: List<Text>, displaced: List<Text>, faults: List<Text> }
+
+fn Model.predict(self, before: [Text], add: [Text], remove: [Text]) -> Prediction {
+  (added, removed) = (@all_current(add), @all_current(remove))
+  kept = @all_current(before).filter(label => not removed.has(label))
+  incoming = @closure(added)
+  displaced = kept.filter(label => @is_displaced(label, incoming))
+  chosen = @all_current(kept.filter(label => not displaced.has(label)) + added)
+  labels = @closure(chosen)
+
+  var faults = List<Text>()
+  for label in removed {
+    if added.has(label) { faults.push("added_and_removed {label}") }
+    if labels.has(label) {
+      faults.push("still_implied {label} {@supports(chosen, label)}")
+    }
+  }
+
+  vetoes = @clashes(@closure(kept), incoming).filter(group => group.policy == :refuse)
+  for group in vetoes + @clashes(labels, labels) { faults.push("conflict {group.name}") }
+  for group in @unfilled(labels) { faults.push("missing {group.name} {group.labels}") }
+  Prediction { chosen, displaced, faults }
+}
+
+fn Model.expect_set(self, set: LabelSet, predicted: Prediction) {
+  expect predicted.faults == [] and set.chosen() == predicted.chosen
+  expect set.labels().sorted() == @closure(predicted.chosen).sorted()
+  for label, reason in set.reasons {
+    expect reason.implied_by == @supports(predicted.chosen, label)
+  }
+}
+
+fn Model.expect_refusal(self, refusal: Refusal, predicted: Prediction) {
+  expect predicted.faults.has(as_fault(refusal))
+  if refusal is :conflict(found) {
+    expect @clashes([found.first.label], [found.second.label])
+      .any(group => group.name == found.group)
+  }
+}
+
+fn as_fault(refusal: Refusal) -> Text {
+  match refusal {
+    :added_and_removed(label) => "added_and_removed {label}"
+    :still_implied(label, by) => "still_implied {label} {by}"
+    :conflict(conflict) => "conflict {conflict.group}"
+    :missing(group, options) => "missing {group} {options}"
+  }
+}
+
+// Makes one random edit with both the package and the model. Returns a word for how it ended.
+fn Model.compare_edit(self, rules: Rules, edit chosen: List<Text>, edit rng: random.Rng) -> Text {
+  add = some_names(edit rng, 0, 2)
+  remove = some_names(edit rng, 0, 2)
+  predicted = @predict(chosen, add, remove)
+  outcome = rules.apply(chosen, add, remove) catch refusal {
+    @expect_refusal(refusal, predicted)
+    return as_fault(refusal).cut(' ').0
+  }
+
+  @expect_set(outcome.set, predicted)
+  expect outcome.displaced.map(lost => lost.label).sorted() == predicted.displaced.sorted()
+  for lost in outcome.displaced {
+    expect @closure(@all_current(add)).has(lost.by)
+    expect @clashes(@closure([lost.label]), [lost.by]).any(group => group.name == lost.group)
+  }
+
+  chosen = outcome.set.chosen()
+  if outcome.displaced.is_empty() { "accepted" } else { "displaced" }
+}
+
+fn any_name(edit rng: random.Rng) -> Text { names[rng.below(names.size)] }
+
+fn some_names(edit rng: random.Rng, least: Size, most: Size) -> List<Text> {
+  count = least + rng.below(most - least + 1)
+  List.filled_by(count, _ => any_name(edit rng))
+}
+
+fn any_rule(edit rng: random.Rng, number: Int) -> Rule {
+  policy = Policy.all[rng.below(Policy.all.size)]
+  match rng.below(10) {
+    0 => :retired(any_name(edit rng), any_name(edit rng))
+    1 => :exactly_one("group{number}", some_names(edit rng, 1, 4), policy)
+    2..=3 => :at_most_one("group{number}", some_names(edit rng, 0, 4), policy)
+    4..=5 => :excludes(any_name(edit rng), any_name(edit rng), policy)
+    else => :implies(any_name(edit rng), any_name(edit rng))
+  }
+}
+
+test "checks, edits and unusable labels all agree with the model" {
+  set_time_limit(120s)
+
+  var endings = Map<Text, Int>()
+  for seed in 0..2000 {
+    var rng = random.new(seed)
+    model = Model { declared: List.filled_by(1 + seed % 9, number => any_rule(edit rng, number)) }
+    rules = Rules.new(model.declared) catch _ {
+      expect model.has_bad_rule()
+      continue
+    }
+
+    expect not model.has_bad_rule()
+    expect rules.unusable().map(found => found.label).sorted() == model.unusable().sorted()
+
+    // These needn't make a valid set, as if they'd been saved under other rules.
+    var chosen = some_names(edit rng, 0, 3)
+    predicted = model.predict(chosen, [], [])
+    model.expect_set(rules.check(chosen), predicted) catch refusal {
+      model.expect_refusal(refusal, predicted)
+    }
+
+    for _ in 0..12 {
+      endings.increment(model.compare_edit(rules, edit chosen, edit rng))
+    }
+  }
+
+  // Each of the six ways that an edit can end came up often.
+  expect endings.size == 6 and endings.all((_, count) => count >= 300)
+}
