@@ -6,7 +6,7 @@ pub module
 import ./rules/contests { Contests }
 import ./rules/groups { Group, Groups }
 import ./rules/implications { Implications }
-import ./rules/reasons { Reasons, explain }
+import ./rules/reasons { Reasons, explain, explains, has_all_implied, is_chosen }
 import ./rules/refusal
 import ./rules/renames { Renames }
 import ./rules/rule
@@ -23,6 +23,9 @@ pub type Renamed = renames.Renamed
 
 // Rules that are ready to use, on any number of sets.
 pub type Rules { renames: Renames, implications: Implications, groups: Groups }
+  claim every label: Text {
+    if @implications.is_implied(label) { @renames.current(label) == label }
+  }
 
 // A set of labels that some rules have accepted.
 pub type LabelSet {
@@ -45,6 +48,8 @@ pub fn LabelSet.labels(self) -> List<Text> { @reasons.keys() }
 
 // Returns the labels that were chosen. These are the ones to save.
 pub fn LabelSet.chosen(self) -> List<Text> {
+  claim every label: Text { result.has(label) == is_chosen(@reasons, label) }
+
   @reasons.keys().filter(label => @reasons[label].is_chosen)
 }
 
@@ -97,6 +102,15 @@ pub fn Rules.current_name(self, name: Str) -> Str { @renames.current(name) }
 
 // Returns the set that these choices make, or says why they make none.
 pub fn Rules.check(self, chosen: [Text]) -> LabelSet fails Refusal {
+  claim succeeds
+    == @allow(label => any name in chosen { @implications.leads_to(@current_name(name), label) })
+  claim if succeeds { @is_consistent(result) }
+  claim if succeeds {
+    every label: Text {
+      is_chosen(result.reasons, label) == @renames.is_named(chosen, label)
+    }
+  }
+
   labels = explain(@implications, @renames.current_set(chosen))
   @groups.check(labels)
   LabelSet { reasons: labels }
@@ -136,18 +150,69 @@ fn check_removed(labels: Reasons, removed: Set<Text>) fails Refusal {
 
 // Finds the labels that imply one of their own rivals, or two labels that exclude each other.
 pub fn Rules.unusable(self) -> List<Unusable> {
+  claim every label: Text {
+    result.any(found => found.label == label) == @leads_to_rivals(label)
+  }
+
   var found = List<Unusable>()
-  for label in @implications.sources() {
+  sources = @implications.sources()
+  for at, label in sources {
+    invariant every earlier in found { @leads_to_rivals(earlier.label) }
+    invariant every done in sources[..at] {
+      if @leads_to_rivals(done) { found.any(earlier => earlier.label == done) }
+    }
+
     if @own_conflict(label) is some(conflict) { found.push(Unusable { label, conflict }) }
+  }
+
+  prove every label: Text {
+    if @leads_to_rivals(label) { sources.has(label) }
+  } by {
+    implications.only_sources_lead_on(@implications, label)
   }
 
   found
 }
 
 fn Rules.own_conflict(self, label: Str) -> Conflict? {
+  claim (result is not none) == @leads_to_rivals(label)
+
   _ = @groups.holders(explain(@implications, Set<Text>.of([label]))) catch conflict {
     return conflict
   }
 
   none
+}
+
+// What holds of every set that's accepted.
+pub spec fn Rules.is_consistent(self, set: LabelSet) -> Bool {
+  has_all_implied(set.reasons, @implications)
+    and explains(set.reasons, @implications)
+    and @groups.has_no_rivals(set.reasons)
+    and @groups.has_all_required(set.reasons)
+    and every label, _ in set.reasons { @current_name(label) == label }
+}
+
+// Whether the groups allow a set that has just the labels that pass this test.
+spec fn Rules.allow(self, has: fn(Text) -> Bool) -> Bool {
+  (every a: Text {
+    every b: Text {
+      if has(a) and has(b) { not @groups.are_rivals(a, b) }
+    }
+  })
+    and every id, group in @groups.all {
+      if group.is_required {
+        any label: Text { @groups.has(id, label) and has(label) }
+      }
+    }
+}
+
+spec fn Rules.leads_to_rivals(self, label: Str) -> Bool {
+  any a: Text {
+    any b: Text {
+      @implications.leads_to(label, a)
+        and @implications.leads_to(label, b)
+        and @groups.are_rivals(a, b)
+    }
+  }
 }

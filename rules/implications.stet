@@ -23,15 +23,31 @@ pub fn Implications.add(edit self, label: Str, implied: Str) {
 }
 
 // Returns the labels that imply something, in the order that they were declared.
-pub fn Implications.sources(self) -> List<Text> { @direct.keys() }
+pub fn Implications.sources(self) -> List<Text> {
+  claim every from: Text {
+    every to: Text {
+      if @has(from, to) { result.has(from) }
+    }
+  }
+
+  @direct.keys()
+}
 
 // Returns a label and all that it implies, nearest first.
 pub fn Implications.consequences(self, start: Str) -> Set<Text> {
   claim every label: Text { result.has(label) == @leads_to(start, label) }
+  claim every label in result { label == start or @is_implied(label) }
 
   found = graph.reachable<Text>([start], label => @direct.get(label) else [])
   proof chain_is_forced(self, start, found.keys())
-  prove @is_closed(found)
+  prove every from in found {
+    every to: Text {
+      if @has(from, to) { found.has(to) }
+    }
+  }
+
+  prove every label: Text { SpecSet.of(found.keys()).has(label) == found.has(label) }
+  prove @is_closed(SpecSet.of(found.keys()))
   found
 }
 
@@ -40,11 +56,16 @@ pub spec fn Implications.has(self, from: Str, to: Str) -> Bool {
   @direct.get(from) is some(implied) and implied.has(to)
 }
 
+// Whether any rule implies this label.
+pub spec fn Implications.is_implied(self, label: Str) -> Bool {
+  any from: Text { @has(from, label) }
+}
+
 // Whether these labels include all that they imply.
-spec fn Implications.is_closed(self, labels: Set<Text>) -> Bool {
-  every from in labels {
+spec fn Implications.is_closed(self, labels: SpecSet<Text>) -> Bool {
+  every from: Text {
     every to: Text {
-      if @has(from, to) { labels.has(to) }
+      if labels.has(from) and @has(from, to) { labels.has(to) }
     }
   }
 }
@@ -52,7 +73,7 @@ spec fn Implications.is_closed(self, labels: Set<Text>) -> Bool {
 // Whether the rules leave no way to have `from` without `to`. So a label leads to itself, and to
 // each label that a chain of implications reaches from it.
 pub spec fn Implications.leads_to(self, from: Str, to: Str) -> Bool {
-  every labels: Set<Text> {
+  every labels: SpecSet<Text> {
     if @is_closed(labels) and labels.has(from) { labels.has(to) }
   }
 }
@@ -67,4 +88,14 @@ proof fn chain_is_forced(implications: Implications, start: Str, labels: [Text])
   if labels.size > 0 {
     chain_is_forced(implications, start, labels[..labels.size - 1])
   }
+}
+
+pub proof fn only_sources_lead_on(implications: Implications, from: Text) {
+  require from.size <= Size.max_items()
+  claim (any to: Text { implications.has(from, to) }) or every to: Text {
+    if implications.leads_to(from, to) { to == from }
+  }
+
+  spec alone = SpecSet<Text>().with_key(from)
+  prove (any to: Text { implications.has(from, to) }) or implications.is_closed(alone)
 }

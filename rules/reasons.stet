@@ -21,7 +21,14 @@ pub type Reasons = Map<Text, Reason>
 
 // Returns the chosen labels, followed by those that they imply.
 pub fn explain(implications: Implications, chosen: Set<Text>) -> Reasons {
-  claim explains(result, implications, chosen)
+  claim explains(result, implications)
+  claim every label: Text { is_chosen(result, label) == chosen.has(label) }
+  claim every label: Text {
+    result.has(label) == any source in chosen { implications.leads_to(source, label) }
+  }
+
+  claim has_all_implied(result, implications)
+  claim every label, _ in result { chosen.has(label) or implications.is_implied(label) }
 
   var reasons = Reasons()
   for label in chosen {
@@ -36,6 +43,7 @@ pub fn explain(implications: Implications, chosen: Set<Text>) -> Reasons {
 
   for source in chosen {
     invariant all_have_reasons(reasons)
+    invariant every label, _ in reasons { chosen.has(label) or implications.is_implied(label) }
     invariant every label: Text { is_chosen(reasons, label) == chosen.has(label) }
     invariant every label: Text {
       every other: Text {
@@ -50,10 +58,27 @@ pub fn explain(implications: Implications, chosen: Set<Text>) -> Reasons {
     add_support(edit reasons, source, implications.consequences(source))
   }
 
+  prove every label, reason in reasons {
+    if reason.is_chosen {
+      is_chosen(reasons, label) and implications.leads_to(label, label)
+    } else {
+      is_implied_by(reasons, label, reason.implied_by[0])
+    }
+  }
+
+  prove every source in chosen {
+    every label: Text {
+      if implications.leads_to(source, label) {
+        is_chosen(reasons, label) or is_implied_by(reasons, label, source)
+      }
+    }
+  }
+
   reasons
 }
 
 fn add_support(edit reasons: Reasons, source: Str, consequences: Set<Text>) {
+  claim every label, _ in reasons { (old reasons).has(label) or consequences.has(label) }
   claim if all_have_reasons(old reasons) { all_have_reasons(reasons) }
   claim every label: Text { is_chosen(reasons, label) == is_chosen(old reasons, label) }
   claim every label: Text {
@@ -95,13 +120,19 @@ pub spec fn is_implied_by(reasons: Reasons, label: Str, source: Str) -> Bool {
 }
 
 // Every label has a reason, and the reasons name all the choices that lead to it, and no others.
-pub spec fn explains(reasons: Reasons, implications: Implications, chosen: Set<Text>) -> Bool {
-  all_have_reasons(reasons)
-    and (every label: Text { is_chosen(reasons, label) == chosen.has(label) })
-    and every label: Text {
-      every source: Text {
-        is_implied_by(reasons, label, source)
-          == (chosen.has(source) and source != label and implications.leads_to(source, label))
-      }
+pub spec fn explains(reasons: Reasons, implications: Implications) -> Bool {
+  all_have_reasons(reasons) and every label: Text {
+    every source: Text {
+      is_implied_by(reasons, label, source)
+        == (is_chosen(reasons, source) and source != label and implications.leads_to(source, label))
     }
+  }
+}
+
+pub spec fn has_all_implied(reasons: Reasons, implications: Implications) -> Bool {
+  every from, _ in reasons {
+    every to: Text {
+      if implications.has(from, to) { reasons.has(to) }
+    }
+  }
 }

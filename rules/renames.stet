@@ -4,6 +4,7 @@ import ./rule { BadRule, Rule }
 
 // Each retired name maps straight to the end of its chain of replacements.
 pub type Renames { current_names: Map<Text, Text> }
+  claim every _, label in @current_names { not @current_names.has(label) }
 
 pub data Renamed { name: Text, replacement: Text }
 
