@@ -8,7 +8,7 @@ part declaring, editing, unusable
 import ./rules/contests { Contests }
 import ./rules/groups { Group, Groups }
 import ./rules/implications { Implications }
-import ./rules/reasons { Reasons, explain, explains, has_all_implied, is_chosen }
+import ./rules/reasons { Reasons, explain, explains, has_all_implied, is_chosen, is_implied_by }
 import ./rules/refusal
 import ./rules/renames { Renames }
 import ./rules/rule
@@ -54,8 +54,7 @@ pub fn Rules.current_name(self, name: Str) -> Str { @renames.current(name) }
 
 // Returns the set that these choices make, or says why they make none.
 pub fn Rules.check(self, chosen: [Text]) -> LabelSet fails Refusal {
-  claim succeeds
-    == @allow(label => any name in chosen { @implications.leads_to(@current_name(name), label) })
+  claim succeeds == @allow(label => @follows_from(chosen, label))
   claim if succeeds { @is_consistent(result) }
   claim if succeeds {
     every label: Text {
@@ -64,6 +63,8 @@ pub fn Rules.check(self, chosen: [Text]) -> LabelSet fails Refusal {
   }
 
   labels = explain(@implications, @renames.current_set(chosen))
+  prove every label: Text { labels.has(label) == @follows_from(chosen, label) }
+
   @groups.check(labels)
   LabelSet { reasons: labels }
 }
@@ -75,6 +76,11 @@ pub spec fn Rules.is_consistent(self, set: LabelSet) -> Bool {
     and @groups.has_no_rivals(set.reasons)
     and @groups.has_all_required(set.reasons)
     and every label, _ in set.reasons { @current_name(label) == label }
+}
+
+// Whether one of the names means this label, or a label that implies it.
+spec fn Rules.follows_from(self, names: [Text], label: Str) -> Bool {
+  any name in names { @implications.leads_to(@current_name(name), label) }
 }
 
 // Whether the groups allow a set that has just the labels that pass this test.

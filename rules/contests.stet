@@ -1,7 +1,7 @@
 // What happens when an edit brings in a rival of a label that the set already has.
 
 import ./groups { GroupId, Groups }
-import ./reasons { Reason, Reasons }
+import ./reasons { Reason, Reasons, is_chosen, is_implied_by }
 import ./refusal { Conflict, Refusal, Rival }
 import ./rule { Policy }
 
@@ -9,7 +9,10 @@ import ./rule { Policy }
 data Contest { group: GroupId, holder: Text, newcomer: Text }
 
 // Every contest between what a set holds, after an edit's removals, and what the edit brings in.
-pub type Contests { held: Reasons, incoming: Reasons, all: List<Contest> }
+pub type Contests { pub readonly held: Reasons, pub readonly incoming: Reasons, all: List<Contest> }
+  claim every contest in @all {
+    @held.has(contest.holder) and @incoming.has(contest.newcomer)
+  }
 
 // A chosen label that was dropped, because `by` took its place in the group, or the place of a
 // label that it implied.
@@ -18,10 +21,24 @@ pub data Displaced { label: Text, by: Text, group: Text }
 // Rivals that arrive together are refused under any policy, since neither is the newer one.
 pub fn Contests.find(groups: Groups, take held: Reasons, take incoming: Reasons) -> Contests
     fails Refusal {
+  claim if succeeds {
+    identical(result.held, old held) and identical(result.incoming, old incoming)
+  }
+
+  claim if succeeds { result.are_in(groups) } else { fails :conflict(_) }
+
   newcomers = groups.holders(incoming) catch conflict { fail :conflict(conflict) }
   var contests = List<Contest>()
   for holder, _ in held {
+    invariant every found in contests {
+      found.is_in(groups) and held.has(found.holder) and incoming.has(found.newcomer)
+    }
+
     for group in groups.of(holder) {
+      invariant every found in contests {
+        found.is_in(groups) and held.has(found.holder) and incoming.has(found.newcomer)
+      }
+
       if newcomers.get(group) is some(newcomer) and newcomer != holder {
         contests.push(Contest { group, holder, newcomer })
       }
@@ -33,10 +50,17 @@ pub fn Contests.find(groups: Groups, take held: Reasons, take incoming: Reasons)
 
 // Returns the choices that the contests' policies drop, each with the first contest that drops it.
 pub fn Contests.displaced(self, groups: Groups) -> Map<Text, Displaced> {
+  proved require @are_in(groups)
+  claim every label, lost in result { lost.label == label and @justify(groups, lost) }
+
   var displaced = Map<Text, Displaced>()
   for contest in @all {
+    invariant every key, lost in displaced { lost.label == key and @justify(groups, lost) }
+
     group = groups.all[contest.group]
     for label in losers(group.policy, contest.holder, @held[contest.holder]) {
+      invariant every key, lost in displaced { lost.label == key and @justify(groups, lost) }
+
       if not displaced.has(label) {
         displaced[label] = Displaced { label, by: contest.newcomer, group: group.name }
       }
@@ -59,6 +83,8 @@ fn losers(policy: Policy, holder: Str, reason: Reason) -> List<Text> {
 // Refuses the edit if a holder is still among the labels that it would leave. A group that refuses
 // newcomers does so even if another group has displaced its holder.
 pub fn Contests.check(self, groups: Groups, after: Reasons) fails Refusal {
+  claim succeeds or fails :conflict(_)
+
   for contest in @all {
     group = groups.all[contest.group]
     if group.policy is :refuse or after.has(contest.holder) {
@@ -67,5 +93,29 @@ pub fn Contests.check(self, groups: Groups, after: Reasons) fails Refusal {
       second = Rival { label: contest.newcomer, reason: @incoming[contest.newcomer] }
       fail :conflict(Conflict { group: group.name, first, second })
     }
+  }
+}
+
+spec fn Contest.is_in(self, groups: Groups) -> Bool {
+  @holder != @newcomer and groups.has(@group, @holder) and groups.has(@group, @newcomer)
+}
+
+pub spec fn Contests.are_in(self, groups: Groups) -> Bool {
+  every contest in @all { contest.is_in(groups) }
+}
+
+// Whether the newcomer has a rival in the named group, whose policy drops this choice along with
+// it.
+pub spec fn Contests.justify(self, groups: Groups, lost: Displaced) -> Bool {
+  @incoming.has(lost.by) and any contest in @all {
+    contest.is_in(groups)
+      and contest.newcomer == lost.by
+      and groups.all[contest.group].name == lost.group
+      and match groups.all[contest.group].policy {
+        :refuse => false
+        :displace => lost.label == contest.holder and is_chosen(@held, lost.label)
+        :cascade => (lost.label == contest.holder and is_chosen(@held, lost.label))
+          or is_implied_by(@held, contest.holder, lost.label)
+      }
   }
 }

@@ -102,6 +102,7 @@ pub fn Groups.holders(self, labels: Reasons) -> Map<GroupId, Text> fails Conflic
 // Refuses labels that include two from one group, or none from a required one.
 pub fn Groups.check(self, labels: Reasons) fails Refusal {
   claim succeeds == (@has_no_rivals(labels) and @has_all_required(labels))
+  claim succeeds or fails :conflict(_) or fails :missing(_, _)
 
   holders = @holders(labels) catch conflict { fail :conflict(conflict) }
   for id in @required {
