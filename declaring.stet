@@ -3,6 +3,11 @@
 part of labelsets
 
 pub fn Rules.new(declared: [Rule]) -> Rules fails BadRule {
+  // No rule is lost, changed or made up.
+  claim if succeeds { result.renames.match_rules(declared) }
+  claim if succeeds { result.has_implications_of(declared) }
+  claim if succeeds { result.has_groups_of(declared) }
+
   check_group_names(declared)
 
   var rules = Rules {
@@ -11,7 +16,15 @@ pub fn Rules.new(declared: [Rule]) -> Rules fails BadRule {
     groups: Groups.new(),
   }
 
-  for rule in declared { rules.declare(rule) }
+  spec names = rules.renames
+  for at, rule in declared {
+    invariant identical(rules.renames, names)
+    invariant rules.has_implications_of(declared[..at])
+    invariant rules.has_groups_of(declared[..at])
+
+    rules.declare(rule)
+  }
+
   rules
 }
 
@@ -25,6 +38,24 @@ fn check_group_names(declared: [Rule]) fails BadRule {
 }
 
 fn Rules.declare(edit self, rule: Rule) fails BadRule {
+  claim identical(@renames, old @renames)
+  claim every from: Text {
+    every to: Text {
+      @implications.has(from, to)
+        == ((old @implications).has(from, to) or declares_implication(@renames, rule, from, to))
+    }
+  }
+
+  claim if succeeds {
+    if is_group(rule) {
+      @groups.all.last() is some(group)
+        and declares_group(@renames, rule, group)
+        and identical(@groups.all, old @groups.all + [group])
+    } else {
+      identical(@groups.all, old @groups.all)
+    }
+  }
+
   match rule {
     :implies(label, implied) =>
       @implications.add(@renames.current(label), @renames.current(implied))
@@ -44,4 +75,42 @@ fn Rules.declare(edit self, rule: Rule) fails BadRule {
 
 fn Rules.add_group(edit self, name: Str, labels: [Text], policy: Policy, is_required: Bool) {
   @groups.add(Group { name, labels: @renames.current_set(labels), is_required, policy })
+}
+
+spec fn Rules.has_implications_of(self, declared: [Rule]) -> Bool {
+  every from: Text {
+    every to: Text {
+      @implications.has(from, to)
+        == any rule in declared { declares_implication(@renames, rule, from, to) }
+    }
+  }
+}
+
+spec fn Rules.has_groups_of(self, declared: [Rule]) -> Bool {
+  (every group in @groups.all {
+    any rule in declared { declares_group(@renames, rule, group) }
+  })
+    and every rule in declared {
+      not is_group(rule) or any group in @groups.all { declares_group(@renames, rule, group) }
+    }
+}
+
+spec fn is_group(rule: Rule) -> Bool {
+  rule is :excludes(_, _, _) | :at_most_one(_, _, _) | :exactly_one(_, _, _)
+}
+
+spec fn declares_implication(names: Renames, rule: Rule, from: Str, to: Str) -> Bool {
+  rule is :implies(label, implied) and from == names.current(label) and to == names.current(implied)
+}
+
+spec fn declares_group(names: Renames, rule: Rule, group: Group) -> Bool {
+  group.is_required == (rule is :exactly_one(_, _, _)) and match rule {
+    :excludes(first, second, policy) => group.policy == policy and every label: Text {
+      group.labels.has(label) == (label == names.current(first) or label == names.current(second))
+    }
+    :at_most_one(name, labels, policy) | :exactly_one(name, labels, policy) => group.name == name
+      and group.policy == policy
+      and every label: Text { group.labels.has(label) == names.is_named(labels, label) }
+    :implies(_, _) | :retired(_, _) => false
+  }
 }

@@ -9,21 +9,7 @@ pub type Renames { current_names: Map<Text, Text> }
 pub data Renamed { name: Text, replacement: Text }
 
 pub fn Renames.new(declared: [Rule]) -> Renames fails BadRule {
-  // A name means what its replacement means, and what it means is never a retired name.
-  claim if succeeds {
-    every rule in declared {
-      if rule is :retired(name, next) { result.current(name) == result.current(next) }
-    }
-  }
-
-  claim if succeeds {
-    every name: Text { not is_retired(declared, result.current(name)) }
-  }
-
-  // Any other name means itself.
-  claim if succeeds {
-    every name: Text { is_retired(declared, name) or result.current(name) == name }
-  }
+  claim if succeeds { result.match_rules(declared) }
 
   Renames { current_names: follow_chains(replacements(declared)) }
 }
@@ -127,7 +113,16 @@ spec fn are_chain_ends(ends: Map<Text, Text>, links: Map<Text, Text>) -> Bool {
   }
 }
 
-pub spec fn is_retired(declared: [Rule], name: Str) -> Bool {
+// A retired name means what its replacement means, which is never retired. Others mean themselves.
+pub spec fn Renames.match_rules(self, declared: [Rule]) -> Bool {
+  (every rule in declared {
+    if rule is :retired(name, next) { @current(name) == @current(next) }
+  })
+    and (every name: Text { not is_retired(declared, @current(name)) })
+    and every name: Text { is_retired(declared, name) or @current(name) == name }
+}
+
+spec fn is_retired(declared: [Rule], name: Str) -> Bool {
   any rule in declared { rule is :retired(retired, _) and retired == name }
 }
 
