@@ -21,13 +21,16 @@ pub data Rival { label: Text, reason: Reason }
 Refusal is Shown {
   fn text(self) -> Text {
     match self {
-      :conflict(Conflict { group, first, second }) =>
-        "{first} and {second} exclude each other in {group}"
+      :conflict(conflict) => "{conflict}"
       :missing(group, options) => "{group} needs one of {options.join(", ")}"
       :still_implied(label, by) => "{label} is still implied by {by.join(", ")}"
       :added_and_removed(label) => "{label} is both added and removed"
     }
   }
+}
+
+Conflict is Shown {
+  fn text(self) -> Text { "{@first} and {@second} exclude each other in {@group}" }
 }
 
 Rival is Shown {
