@@ -22,3 +22,16 @@
    group's policy lets it go. I'm told when that happens.
 6. A retired name is never in a set. It means its replacement wherever I use it.
 7. A label is reported as unusable exactly when it and its implications include two rivals.
+
+## Other rules
+- Adding a label that's only implied makes it chosen, so it outlives its supports.
+- Adding a choice again, or removing a label that isn't there, changes nothing in a valid set.
+- Rivals that one edit brings in together are refused under every policy.
+- A displaced choice doesn't come back when its rival is removed, and a required group has no default.
+- Chosen labels are listed oldest first, and before the implied ones.
+- An edit with several faults is refused for the first of these: a label that's both added and
+  removed, rivals among the additions, a removed label that's still implied, any other conflict, and a
+  missing group.
+- Rules are refused for two groups of one name, a required group with no labels, a label that excludes
+  itself (under any of its names), a name with two replacements, or a cycle of replacements. They
+  aren't refused for making a label unusable.
