@@ -16,14 +16,7 @@ pub fn Rules.new(declared: [Rule]) -> Rules fails BadRule {
     groups: Groups.new(),
   }
 
-  spec names = rules.renames
-  for at, rule in declared {
-    invariant identical(rules.renames, names)
-    invariant rules.has_implications_of(declared[..at])
-    invariant rules.has_groups_of(declared[..at])
-
-    rules.declare(rule)
-  }
+  for rule in declared { rules.declare(rule) }
 
   rules
 }

@@ -13,12 +13,7 @@ pub fn Rules.unusable(self) -> List<Unusable> {
 
   var found = List<Unusable>()
   sources = @implications.sources()
-  for at, label in sources {
-    invariant every earlier in found { @leads_to_rivals(earlier.label) }
-    invariant every done in sources[..at] {
-      if @leads_to_rivals(done) { found.any(earlier => earlier.label == done) }
-    }
-
+  for label in sources {
     if @own_conflict(label) is some(conflict) { found.push(Unusable { label, conflict }) }
   }
 

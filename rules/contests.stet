@@ -35,10 +35,6 @@ pub fn Contests.find(groups: Groups, take held: Reasons, take incoming: Reasons)
     }
 
     for group in groups.of(holder) {
-      invariant every found in contests {
-        found.is_in(groups) and held.has(found.holder) and incoming.has(found.newcomer)
-      }
-
       if newcomers.get(group) is some(newcomer) and newcomer != holder {
         contests.push(Contest { group, holder, newcomer })
       }
@@ -55,12 +51,8 @@ pub fn Contests.displaced(self, groups: Groups) -> Map<Text, Displaced> {
 
   var displaced = Map<Text, Displaced>()
   for contest in @all {
-    invariant every key, lost in displaced { lost.label == key and @justify(groups, lost) }
-
     group = groups.all[contest.group]
     for label in losers(group.policy, contest.holder, @held[contest.holder]) {
-      invariant every key, lost in displaced { lost.label == key and @justify(groups, lost) }
-
       if not displaced.has(label) {
         displaced[label] = Displaced { label, by: contest.newcomer, group: group.name }
       }

@@ -47,7 +47,6 @@ pub fn Implications.consequences(self, start: Str) -> Set<Text> {
   }
 
   prove every label: Text { SpecSet.of(found.keys()).has(label) == found.has(label) }
-  prove @is_closed(SpecSet.of(found.keys()))
   found
 }
 

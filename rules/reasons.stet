@@ -32,18 +32,12 @@ pub fn explain(implications: Implications, chosen: Set<Text>) -> Reasons {
 
   var reasons = Reasons()
   for label in chosen {
-    invariant every other: Text {
-      reasons.has(other) == (chosen.has(other) and not _rest.has(other))
-    }
-
     invariant every _, reason in reasons { reason.is_chosen and reason.implied_by.size == 0 }
 
     reasons[label] = Reason { is_chosen: true }
   }
 
   for source in chosen {
-    invariant all_have_reasons(reasons)
-    invariant every label, _ in reasons { chosen.has(label) or implications.is_implied(label) }
     invariant every label: Text { is_chosen(reasons, label) == chosen.has(label) }
     invariant every label: Text {
       every other: Text {

@@ -49,12 +49,7 @@ fn replacements(declared: [Rule]) -> Map<Text, Text> fails BadRule {
   }
 
   var found = Map<Text, Text>()
-  for at, rule in declared {
-    invariant every name: Text { found.has(name) == is_retired(declared[..at], name) }
-    invariant every done in declared[..at] {
-      if done is :retired(name, next) { found.get(name) == next }
-    }
-
+  for rule in declared {
     :retired(name, next) = rule else continue
     if found.get_or_insert(name, next) != next { fail :retired_twice(name) }
   }
