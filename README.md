@@ -93,12 +93,13 @@ These hold for all rules and inputs, for calls that return.
 - `:still_implied` names at least one choice, and only ones that imply the label. It names them all,
   apart from any that the same edit removes or could displace.
 - `unusable` lists exactly the labels that, with their implications, include two rivals.
+- None of the package's own lookups can panic.
 
 ## What's only tested
 - That `apply` accepts the edits that it should, and displaces all that it should, and that `:refuse`
   wins over other policies.
 - Which refusal is given, what a conflict or a missing group reports, and which rules are a `BadRule`.
 - The `renamed` list, the order of results and the wording of messages.
-- That calls end, and don't panic.
+- That calls end.
 
 The tests are examples, and a comparison with a plain model on 2,000 random sets of rules.

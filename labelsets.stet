@@ -3,6 +3,8 @@
 
 pub module
 
+must only panic explicitly
+
 part declaring, editing, unusable
 
 import ./rules/contests { Contests }

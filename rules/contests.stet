@@ -75,6 +75,7 @@ fn losers(policy: Policy, holder: Str, reason: Reason) -> List<Text> {
 // Refuses the edit if a holder is still among the labels that it would leave. A group that refuses
 // newcomers does so even if another group has displaced its holder.
 pub fn Contests.check(self, groups: Groups, after: Reasons) fails Refusal {
+  proved require @are_in(groups)
   claim succeeds or fails :conflict(_)
 
   for contest in @all {
