@@ -32,6 +32,8 @@
 - An edit with several faults is refused for the first of these: a label that's both added and
   removed, rivals among the additions, a removed label that's still implied, any other conflict, and a
   missing group.
+- In a conflict, a rival that the additions bring in is blamed on them alone. Any other is blamed on
+  the choices that the edit would leave, or, if it would displace all of its supports, on those.
 - Rules are refused for two groups of one name, a required group with no labels, a label that excludes
   itself (under any of its names), a name with two replacements, or a cycle of replacements. They
   aren't refused for making a label unusable.

@@ -12,7 +12,8 @@ pub type Refusal =
   // One edit both adds and removes a label, perhaps under different names.
   | added_and_removed(label: Text)
 
-// If an edit brought in a rival of a label that the set had, that label is `first`.
+// If an edit's additions bring in just one of the rivals, that one is `second`. The reason for a
+// rival that they bring in names only additions.
 pub data Conflict { group: Text, first: Rival, second: Rival }
 
 // One side of a conflict. Its reason names the choices that are responsible for it.

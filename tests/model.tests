@@ -1,7 +1,7 @@
 // Compares the package with a slow, plain model, on random rules and edits over a few names. The
-// model shares only the types of the rules with the package.
+// model shares only the types of the rules and the reports with the package.
 
-import labelsets { LabelSet, Policy, Refusal, Rule, Rules }
+import labelsets { Conflict, LabelSet, Policy, Reason, Refusal, Rival, Rule, Rules }
 import random
 
 const names: List<Text> = ["a", "b", "c", "d", "e", "f", "g"]
@@ -84,8 +84,50 @@ fn Model.has_bad_rule(self) -> Bool {
   cycle.size > 0 or @declared.any(rule => rule is :excludes(a, b, _) and @current(a) == @current(b))
 }
 
-// What an edit should leave, and every fault that it could be refused for.
-data Prediction { chosen: List<Text>, displaced: List<Text>, faults: List<Text> }
+fn Model.rival(self, chosen: [Text], label: Text) -> Rival {
+  reason = Reason { is_chosen: chosen.has(label), implied_by: @supports(chosen, label) }
+  Rival { label, reason }
+}
+
+// Returns each pair of rivals in the groups, where our choices give the first and theirs the
+// second.
+fn Model.conflicts(self, groups: [Group], ours: [Text], theirs: [Text]) -> List<Conflict> {
+  (our_labels, their_labels) = (@closure(ours), @closure(theirs))
+  var found = List<Conflict>()
+  for group in groups {
+    for a in group.labels {
+      for b in group.labels {
+        if a != b and our_labels.has(a) and their_labels.has(b) {
+          found.push(Conflict {
+            group: group.name,
+            first: @rival(ours, a),
+            second: @rival(theirs, b),
+          })
+        }
+      }
+    }
+  }
+
+  found
+}
+
+// Returns the conflicts that involve a choice from before the edit. An addition's rival is first.
+fn Model.other_conflicts(self, kept: [Text], added: [Text], chosen: [Text]) -> List<Conflict> {
+  (incoming, labels) = (@closure(added), @closure(chosen))
+  undisplaced =
+    @conflicts(@groups(), chosen, added).filter(found => not incoming.has(found.first.label))
+  vetoed = @conflicts(@groups().filter(group => group.policy == :refuse), kept, added)
+    .filter(found => not labels.has(found.first.label))
+  unmended = @conflicts(@groups(), chosen, chosen)
+    .filter(found => not incoming.has(found.first.label) and not incoming.has(found.second.label))
+  undisplaced + vetoed + unmended
+}
+
+// These are in the order that NOTES.md gives.
+type Fault = added_and_removed | rival_additions | still_implied | other_conflict | missing
+
+// What an edit should leave, and all of its faults in order, each with the refusal that reports it.
+data Prediction { chosen: List<Text>, displaced: List<Text>, faults: List<(Fault, Refusal)> }
 
 fn Model.predict(self, before: [Text], add: [Text], remove: [Text]) -> Prediction {
   (added, removed) = (@all_current(add), @all_current(remove))
@@ -95,18 +137,24 @@ fn Model.predict(self, before: [Text], add: [Text], remove: [Text]) -> Predictio
   chosen = @all_current(kept.filter(label => not displaced.has(label)) + added)
   labels = @closure(chosen)
 
-  var faults = List<Text>()
+  var faults = List<(Fault, Refusal)>()
   for label in removed {
-    if added.has(label) { faults.push("added_and_removed {label}") }
+    if added.has(label) { faults.push((:added_and_removed, :added_and_removed(label))) }
     if labels.has(label) {
-      faults.push("still_implied {label} {@supports(chosen, label)}")
+      faults.push((:still_implied, :still_implied(label, @supports(chosen, label))))
     }
   }
 
-  vetoes = @clashes(@closure(kept), incoming).filter(group => group.policy == :refuse)
-  for group in vetoes + @clashes(labels, labels) { faults.push("conflict {group.name}") }
-  for group in @unfilled(labels) { faults.push("missing {group.name} {group.labels}") }
-  Prediction { chosen, displaced, faults }
+  for found in @conflicts(@groups(), added, added) {
+    faults.push((:rival_additions, :conflict(found)))
+  }
+
+  for found in @other_conflicts(kept, added, chosen) {
+    faults.push((:other_conflict, :conflict(found)))
+  }
+
+  for group in @unfilled(labels) { faults.push((:missing, :missing(group.name, group.labels))) }
+  Prediction { chosen, displaced, faults: faults.sorted_by(((fault, _)) => Int(fault)) }
 }
 
 fn Model.expect_set(self, set: LabelSet, predicted: Prediction) {
@@ -117,31 +165,35 @@ fn Model.expect_set(self, set: LabelSet, predicted: Prediction) {
   }
 }
 
-fn Model.expect_refusal(self, refusal: Refusal, predicted: Prediction) {
-  expect predicted.faults.has(as_fault(refusal))
-  if refusal is :conflict(found) {
-    expect @clashes([found.first.label], [found.second.label])
-      .any(group => group.name == found.group)
-  }
+// Any fault of the earliest kind may be reported, and the report has to be right in every part.
+fn Prediction.expect_refusal(self, refusal: Refusal) {
+  expect @faults.first() is some((earliest, _)) and @faults.has((earliest, refusal))
 }
 
-fn as_fault(refusal: Refusal) -> Text {
-  match refusal {
-    :added_and_removed(label) => "added_and_removed {label}"
-    :still_implied(label, by) => "still_implied {label} {by}"
-    :conflict(conflict) => "conflict {conflict.group}"
-    :missing(group, options) => "missing {group} {options}"
+// Returns the earliest kind of fault, and each pair that it makes with a kind that it hides.
+fn Prediction.endings(self) -> List<Text> {
+  earliest = @faults[0].0
+  var endings: List<Text> = [earliest.name]
+  for (fault, _) in @faults {
+    if fault != earliest { endings.push_unique("{earliest.name} before {fault.name}") }
   }
+
+  endings
 }
 
-// Makes one random edit with both the package and the model. Returns a word for how it ended.
-fn Model.compare_edit(self, rules: Rules, edit chosen: List<Text>, edit rng: random.Rng) -> Text {
+// Makes one random edit with both the package and the model. Returns words for how it ended.
+fn Model.compare_edit(
+  self,
+  rules: Rules,
+  edit chosen: List<Text>,
+  edit rng: random.Rng,
+) -> List<Text> {
   add = some_names(edit rng, 0, 2)
   remove = some_names(edit rng, 0, 2)
   predicted = @predict(chosen, add, remove)
   outcome = rules.apply(chosen, add, remove) catch refusal {
-    @expect_refusal(refusal, predicted)
-    return as_fault(refusal).cut(' ').0
+    predicted.expect_refusal(refusal)
+    return predicted.endings()
   }
 
   @expect_set(outcome.set, predicted)
@@ -152,7 +204,7 @@ fn Model.compare_edit(self, rules: Rules, edit chosen: List<Text>, edit rng: ran
   }
 
   chosen = outcome.set.chosen()
-  if outcome.displaced.is_empty() { "accepted" } else { "displaced" }
+  if outcome.displaced.is_empty() { ["accepted"] } else { ["displaced"] }
 }
 
 fn any_name(edit rng: random.Rng) -> Text { names[rng.below(names.size)] }
@@ -187,19 +239,26 @@ test "checks, edits and unusable labels all agree with the model" {
 
     expect not model.has_bad_rule()
     expect rules.unusable().map(found => found.label).sorted() == model.unusable().sorted()
+    for found in rules.unusable() {
+      expect model.conflicts(model.groups(), [found.label], [found.label]).has(found.conflict)
+    }
 
     // These needn't make a valid set, as if they'd been saved under other rules.
     var chosen = some_names(edit rng, 0, 3)
     predicted = model.predict(chosen, [], [])
     model.expect_set(rules.check(chosen), predicted) catch refusal {
-      model.expect_refusal(refusal, predicted)
+      predicted.expect_refusal(refusal)
     }
 
     for _ in 0..12 {
-      endings.increment(model.compare_edit(rules, edit chosen, edit rng))
+      for ending in model.compare_edit(rules, edit chosen, edit rng) { endings.increment(ending) }
     }
   }
 
-  // Each of the six ways that an edit can end came up often.
-  expect endings.size == 6 and endings.all((_, count) => count >= 300)
+  // Each way that an edit can end came up often, and each kind of fault met every later kind.
+  expect endings["accepted"] >= 300 and endings["displaced"] >= 300
+  for at, fault in Fault.all {
+    expect endings[fault.name] >= 300
+    for later in Fault.all[at + 1..] { expect endings.has("{fault.name} before {later.name}") }
+  }
 }
