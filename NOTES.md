@@ -29,6 +29,7 @@
 - Rivals that one edit brings in together are refused under every policy.
 - A displaced choice doesn't come back when its rival is removed, and a required group has no default.
 - Chosen labels are listed oldest first, and before the implied ones.
+- `renamed` has each retired name once: the saved ones, then the added, then the removed.
 - An edit with several faults is refused for the first of these: a label that's both added and
   removed, rivals among the additions, a removed label that's still implied, any other conflict, and a
   missing group.

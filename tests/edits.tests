@@ -67,6 +67,15 @@ test "a retired name is replaced wherever an edit meets it, and reported once" {
   expect outcome.renamed == report and outcome.set.labels().is_empty()
 }
 
+test "retired names are reported in the order that they're given, each with the end of its chain" {
+  rules = Rules.new([:retired("a", "b"), :retired("b", "c"), :retired("x", "y")])
+  expect rules.apply(["b", "c"], add: ["a", "b"], remove: ["x"]).renamed == [
+    Renamed { name: "b", replacement: "c" },
+    Renamed { name: "a", replacement: "c" },
+    Renamed { name: "x", replacement: "y" },
+  ]
+}
+
 test "a required label can be swapped in one edit, but not just removed" {
   rules = Rules.new([:exactly_one("size", ["S", "M"], :refuse)])
   expect rules.apply(["S"], add: ["M"], remove: ["S"]).set.labels() == ["M"]

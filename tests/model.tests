@@ -1,7 +1,9 @@
 // Compares the package with a slow, plain model, on random rules and edits over a few names. The
 // model shares only the types of the rules and the reports with the package.
 
-import labelsets { Conflict, LabelSet, Policy, Reason, Refusal, Rival, Rule, Rules }
+import labelsets {
+  Conflict, Displaced, LabelSet, Policy, Reason, Refusal, Renamed, Rival, Rule, Rules,
+}
 import random
 
 const names: List<Text> = ["a", "b", "c", "d", "e", "f", "g"]
@@ -21,6 +23,17 @@ fn Model.all_current(self, given: [Text]) -> List<Text> {
   var labels = List<Text>()
   for name in given { labels.push_unique(@current(name)) }
   labels
+}
+
+fn Model.renamed(self, given: [Text]) -> List<Renamed> {
+  var found = List<Renamed>()
+  for name in given {
+    if @current(name) != name {
+      found.push_unique(Renamed { name, replacement: @current(name) })
+    }
+  }
+
+  found
 }
 
 fn Model.closure(self, chosen: [Text]) -> List<Text> {
@@ -65,9 +78,13 @@ fn Model.unfilled(self, labels: [Text]) -> List<Group> {
   @groups().filter(group => group.is_required and not labels.any(label => group.labels.has(label)))
 }
 
-fn Model.is_displaced(self, choice: Text, incoming: [Text]) -> Bool {
-  @clashes([choice], incoming).any(group => group.policy == :displace)
-    or @clashes(@closure([choice]), incoming).any(group => group.policy == :cascade)
+// Returns every true report of the incoming labels displacing this choice.
+fn Model.displacements(self, choice: Text, incoming: [Text]) -> List<Displaced> {
+  incoming.flat_map(by => {
+    direct = @clashes([choice], [by]).filter(group => group.policy == :displace)
+    cascading = @clashes(@closure([choice]), [by]).filter(group => group.policy == :cascade)
+    (direct + cascading).map(group => Displaced { label: choice, by, group: group.name })
+  })
 }
 
 fn Model.unusable(self) -> List<Text> {
@@ -133,7 +150,7 @@ fn Model.predict(self, before: [Text], add: [Text], remove: [Text]) -> Predictio
   (added, removed) = (@all_current(add), @all_current(remove))
   kept = @all_current(before).filter(label => not removed.has(label))
   incoming = @closure(added)
-  displaced = kept.filter(label => @is_displaced(label, incoming))
+  displaced = kept.filter(label => not @displacements(label, incoming).is_empty())
   chosen = @all_current(kept.filter(label => not displaced.has(label)) + added)
   labels = @closure(chosen)
 
@@ -159,6 +176,7 @@ fn Model.predict(self, before: [Text], add: [Text], remove: [Text]) -> Predictio
 
 fn Model.expect_set(self, set: LabelSet, predicted: Prediction) {
   expect predicted.faults == [] and set.chosen() == predicted.chosen
+  expect set.labels().first_items(predicted.chosen.size) == predicted.chosen
   expect set.labels().sorted() == @closure(predicted.chosen).sorted()
   for label, reason in set.reasons {
     expect reason.implied_by == @supports(predicted.chosen, label)
@@ -199,9 +217,10 @@ fn Model.compare_edit(
   @expect_set(outcome.set, predicted)
   expect outcome.displaced.map(lost => lost.label).sorted() == predicted.displaced.sorted()
   for lost in outcome.displaced {
-    expect @closure(@all_current(add)).has(lost.by)
-    expect @clashes(@closure([lost.label]), [lost.by]).any(group => group.name == lost.group)
+    expect @displacements(lost.label, @closure(@all_current(add))).has(lost)
   }
+
+  expect outcome.renamed == @renamed(chosen + add + remove)
 
   chosen = outcome.set.chosen()
   if outcome.displaced.is_empty() { ["accepted"] } else { ["displaced"] }
