@@ -64,6 +64,18 @@ pub fn Rules.check(self, chosen: [Text]) -> LabelSet fails Refusal {
     }
   }
 
+  // A refusal is true of the choices, and a conflict is reported before a missing group.
+  claim succeeds or fails :conflict(_) or fails :missing(_, _)
+  claim if fails :conflict(conflict) {
+    @is_conflict_among(conflict, label => @renames.is_named(chosen, label))
+  }
+
+  claim if fails :missing(group, options) {
+    @groups.require_one_of(group, options)
+      and (every label in options { not @follows_from(chosen, label) })
+      and not @has_rivals(label => @follows_from(chosen, label))
+  }
+
   labels = explain(@implications, @renames.current_set(chosen))
   prove every label: Text { labels.has(label) == @follows_from(chosen, label) }
 
@@ -87,14 +99,38 @@ spec fn Rules.follows_from(self, names: [Text], label: Str) -> Bool {
 
 // Whether the groups allow a set that has just the labels that pass this test.
 spec fn Rules.allow(self, has: fn(Text) -> Bool) -> Bool {
-  (every a: Text {
-    every b: Text {
-      if has(a) and has(b) { not @groups.are_rivals(a, b) }
+  not @has_rivals(has) and @has_all_required(has)
+}
+
+spec fn Rules.has_rivals(self, has: fn(Text) -> Bool) -> Bool {
+  any a: Text {
+    any b: Text { has(a) and has(b) and @groups.are_rivals(a, b) }
+  }
+}
+
+spec fn Rules.has_all_required(self, has: fn(Text) -> Bool) -> Bool {
+  every id, group in @groups.all {
+    if group.is_required {
+      any label: Text { @groups.has(id, label) and has(label) }
     }
-  })
-    and every id, group in @groups.all {
-      if group.is_required {
-        any label: Text { @groups.has(id, label) and has(label) }
-      }
+  }
+}
+
+// Whether the choices that pass this test give both rivals, for exactly the reasons reported.
+spec fn Rules.is_conflict_among(self, conflict: Conflict, is_choice: fn(Text) -> Bool) -> Bool {
+  @groups.forbid(conflict)
+    and @is_due_to(conflict.first, is_choice)
+    and @is_due_to(conflict.second, is_choice)
+}
+
+// Whether the choices that pass this test give the rival, for exactly the reason reported.
+spec fn Rules.is_due_to(self, rival: Rival, is_choice: fn(Text) -> Bool) -> Bool {
+  (rival.reason.is_chosen or rival.reason.implied_by.size > 0)
+    and rival.reason.is_chosen == is_choice(rival.label)
+    and every source: Text {
+      rival.reason.implied_by.has(source)
+        == (is_choice(source)
+          and source != rival.label
+          and @implications.leads_to(source, rival.label))
     }
 }

@@ -11,6 +11,10 @@ pub fn Rules.unusable(self) -> List<Unusable> {
     result.any(found => found.label == label) == @leads_to_rivals(label)
   }
 
+  claim every found in result {
+    @is_conflict_among(found.conflict, choice => choice == found.label)
+  }
+
   var found = List<Unusable>()
   sources = @implications.sources()
   for label in sources {
@@ -28,6 +32,7 @@ pub fn Rules.unusable(self) -> List<Unusable> {
 
 fn Rules.own_conflict(self, label: Str) -> Conflict? {
   claim (result is not none) == @leads_to_rivals(label)
+  claim if result is some(conflict) { @is_conflict_among(conflict, choice => choice == label) }
 
   _ = @groups.holders(explain(@implications, Set<Text>.of([label]))) catch conflict {
     return conflict

@@ -60,6 +60,7 @@ pub fn Groups.of(self, label: Str) -> [GroupId] {
 // Returns the one label that each group has among these, for the groups that have any.
 pub fn Groups.holders(self, labels: Reasons) -> Map<GroupId, Text> fails Conflict {
   claim succeeds == @has_no_rivals(labels)
+  claim if fails conflict { @is_conflict_in(labels, conflict) }
   claim if succeeds {
     every id: GroupId {
       every label: Text {
@@ -103,6 +104,12 @@ pub fn Groups.holders(self, labels: Reasons) -> Map<GroupId, Text> fails Conflic
 pub fn Groups.check(self, labels: Reasons) fails Refusal {
   claim succeeds == (@has_no_rivals(labels) and @has_all_required(labels))
   claim succeeds or fails :conflict(_) or fails :missing(_, _)
+  claim if fails :conflict(conflict) { @is_conflict_in(labels, conflict) }
+  claim if fails :missing(name, options) {
+    @has_no_rivals(labels)
+      and @require_one_of(name, options)
+      and every label in options { not labels.has(label) }
+  }
 
   holders = @holders(labels) catch conflict { fail :conflict(conflict) }
   for id in @required {
@@ -126,6 +133,28 @@ pub spec fn Groups.has(self, id: Int, label: Str) -> Bool {
 
 pub spec fn Groups.are_rivals(self, a: Str, b: Str) -> Bool {
   a != b and any id in 0..@all.size { @has(id, a) and @has(id, b) }
+}
+
+// Whether the conflict's two sides are different labels of a group that has the name it gives.
+pub spec fn Groups.forbid(self, conflict: Conflict) -> Bool {
+  conflict.first.label != conflict.second.label and any id, group in @all {
+    group.name == conflict.group
+      and @has(id, conflict.first.label)
+      and @has(id, conflict.second.label)
+  }
+}
+
+pub spec fn Groups.is_conflict_in(self, labels: Reasons, conflict: Conflict) -> Bool {
+  @forbid(conflict) and conflict.first.is_in(labels) and conflict.second.is_in(labels)
+}
+
+// Whether a required group has this name, and just these labels.
+pub spec fn Groups.require_one_of(self, name: Str, options: [Text]) -> Bool {
+  any id, group in @all {
+    group.name == name
+      and group.is_required
+      and every label: Text { options.has(label) == @has(id, label) }
+  }
 }
 
 pub spec fn Groups.has_no_rivals(self, labels: Reasons) -> Bool {

@@ -1,6 +1,6 @@
 // Why a set or an edit isn't accepted.
 
-import ./reasons { Reason }
+import ./reasons { Reason, Reasons }
 
 pub type Refusal =
   // Two labels of one group would be in the set together.
@@ -37,3 +37,5 @@ Conflict is Shown {
 Rival is Shown {
   fn text(self) -> Text { "{@label} ({@reason})" }
 }
+
+pub spec fn Rival.is_in(self, labels: Reasons) -> Bool { labels.get(@label) == @reason }
