@@ -9,6 +9,8 @@ pub data Outcome { set: LabelSet, displaced: List<Displaced>, renamed: List<Rena
 // to satisfy the rules, so an edit can mend choices that were saved under older ones.
 pub fn Rules.apply(self, chosen: [Text], add: [Text] = [], remove: [Text] = []) -> Outcome
     fails Refusal {
+  spec asked = Edit { rules: self, chosen, add, remove }
+
   claim if succeeds { @is_consistent(result.set) }
 
   // What's added is chosen, and what's removed is gone.
@@ -24,36 +26,26 @@ pub fn Rules.apply(self, chosen: [Text], add: [Text] = [], remove: [Text] = []) 
   claim if succeeds {
     every label: Text {
       is_chosen(result.set.reasons, label)
-        == (@renames.is_named(add, label)
-          or (@is_kept(chosen, remove, label)
-            and not result.displaced.any(lost => lost.label == label)))
+        == (asked.adds(label)
+          or (asked.keeps(label) and not result.displaced.any(lost => lost.label == label)))
     }
   }
 
-  // A choice is only lost to a rival that the edit brought in, and only if the policy allows that.
+  // The choices that are lost are just those that a policy drops, for the rival that's reported.
   claim if succeeds {
-    every lost in result.displaced {
-      @is_kept(chosen, remove, lost.label) and @follows_from(add, lost.by) and @may_displace(lost)
+    every label: Text {
+      result.displaced.any(lost => lost.label == label) == asked.displaces(label)
     }
   }
 
-  // A refused removal blames at least one choice, and only choices that do imply the label.
-  claim if fails :still_implied(label, by) {
-    @renames.is_named(remove, label) and by.size > 0 and every source in by {
-      (@renames.is_named(add, source) or @is_kept(chosen, remove, source))
-        and @implications.leads_to(source, label)
-    }
+  claim if succeeds {
+    every lost in result.displaced { asked.justifies(lost) }
   }
 
-  // It blames every such choice, unless the same edit would have displaced that one.
+  // A refused removal blames exactly the choices that would remain and imply the label.
   claim if fails :still_implied(label, by) {
-    every source: Text {
-      if (@renames.is_named(add, source) or @is_kept(chosen, remove, source))
-          and @implications.leads_to(source, label) {
-        by.has(source) or any lost: Displaced {
-          lost.label == source and @follows_from(add, lost.by) and @may_displace(lost)
-        }
-      }
+    asked.removes(label) and by.size > 0 and every source: Text {
+      by.has(source) == (asked.chooses(source) and @implications.leads_to(source, label))
     }
   }
 
@@ -66,19 +58,24 @@ pub fn Rules.apply(self, chosen: [Text], add: [Text] = [], remove: [Text] = []) 
   kept = @renames.current_set(chosen).difference(removed)
   contested = Contests.find(@groups, explain(@implications, kept), explain(@implications, added))
   displaced = contested.displaced(@groups)
-  prove every _, lost in displaced { kept.has(lost.label) }
-  prove every _, lost in displaced { @follows_from(add, lost.by) }
-  prove every _, lost in displaced { @may_displace(lost) }
+  prove every label: Text { kept.has(label) == asked.keeps(label) }
+  prove every label: Text { contested.held.has(label) == asked.holds(label) }
+  prove every label: Text { contested.incoming.has(label) == asked.brings_in(label) }
+  prove every contest: Contest { contested.all.has(contest) == asked.causes(contest) }
+  prove every contest in contested.all {
+    every label: Text {
+      contested.drop(@groups, contest, label) == asked.drops(label, contest)
+    }
+  }
+
+  prove every _, lost in displaced { asked.justifies(lost) }
+  prove every label: Text { displaced.has(label) == asked.displaces(label) }
   prove every label: Text {
     displaced.has(label) == displaced.values().any(lost => lost.label == label)
   }
 
   remaining = kept.filter(label => not displaced.has(label)).union(added)
-  prove every label: Text { kept.has(label) == @is_kept(chosen, remove, label) }
-  prove every label: Text {
-    remaining.has(label) == (added.has(label) or (kept.has(label) and not displaced.has(label)))
-  }
-
+  prove every label: Text { remaining.has(label) == asked.chooses(label) }
   prove every label in remaining { @current_name(label) == label and not removed.has(label) }
 
   labels = explain(@implications, remaining)
@@ -109,22 +106,5 @@ fn check_removed(labels: Reasons, removed: Set<Text>) fails Refusal {
 
   for label in removed {
     if labels.get(label) is some(reason) { fail :still_implied(label, reason.implied_by) }
-  }
-}
-
-spec fn Rules.is_kept(self, chosen: [Text], remove: [Text], label: Str) -> Bool {
-  @renames.is_named(chosen, label) and not @renames.is_named(remove, label)
-}
-
-// Whether the group that's named has the newcomer, and a policy that drops this choice for it.
-spec fn Rules.may_displace(self, lost: Displaced) -> Bool {
-  any id, group in @groups.all {
-    group.name == lost.group and @groups.has(id, lost.by) and any holder: Text {
-      holder != lost.by and @groups.has(id, holder) and match group.policy {
-        :refuse => false
-        :displace => lost.label == holder
-        :cascade => @implications.leads_to(lost.label, holder)
-      }
-    }
   }
 }

@@ -5,9 +5,9 @@ pub module
 
 must only panic explicitly
 
-part declaring, editing, unusable
+part declaring, editing, meaning, unusable
 
-import ./rules/contests { Contests }
+import ./rules/contests { Contest, Contests }
 import ./rules/groups { Group, Groups }
 import ./rules/implications { Implications }
 import ./rules/reasons { Reasons, explain, explains, has_all_implied, is_chosen, is_implied_by }

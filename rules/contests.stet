@@ -6,10 +6,14 @@ import ./refusal { Conflict, Refusal, Rival }
 import ./rule { Policy }
 
 // Two labels that want one group's place. Either may be chosen or implied.
-data Contest { group: GroupId, holder: Text, newcomer: Text }
+pub data Contest { group: GroupId, holder: Text, newcomer: Text }
 
 // Every contest between what a set holds, after an edit's removals, and what the edit brings in.
-pub type Contests { pub readonly held: Reasons, pub readonly incoming: Reasons, all: List<Contest> }
+pub type Contests {
+  pub readonly held: Reasons,
+  pub readonly incoming: Reasons,
+  pub readonly all: List<Contest>,
+}
   claim every contest in @all {
     @held.has(contest.holder) and @incoming.has(contest.newcomer)
   }
@@ -26,15 +30,33 @@ pub fn Contests.find(groups: Groups, take held: Reasons, take incoming: Reasons)
   }
 
   claim if succeeds { result.are_in(groups) } else { fails :conflict(_) }
+  claim if succeeds {
+    every contest: Contest {
+      result.all.has(contest) == contest.is_between(groups, result.held, result.incoming)
+    }
+  }
 
   newcomers = groups.holders(incoming) catch conflict { fail :conflict(conflict) }
   var contests = List<Contest>()
   for holder, _ in held {
-    invariant every found in contests {
-      found.is_in(groups) and held.has(found.holder) and incoming.has(found.newcomer)
+    invariant every found in contests { found.is_between(groups, held, incoming) }
+
+    invariant every other: Contest {
+      if other.is_between(groups, held, incoming) { _rest.has(other.holder) or contests.has(other) }
     }
 
-    for group in groups.of(holder) {
+    spec before = contests
+    ids = groups.of(holder)
+    for at, group in ids {
+      invariant every other: Contest {
+        if before.has(other)
+            or (other.is_between(groups, held, incoming)
+              and other.holder == holder
+              and ids[..at].has(other.group)) {
+          contests.has(other)
+        }
+      }
+
       if newcomers.get(group) is some(newcomer) and newcomer != holder {
         contests.push(Contest { group, holder, newcomer })
       }
@@ -48,6 +70,11 @@ pub fn Contests.find(groups: Groups, take held: Reasons, take incoming: Reasons)
 pub fn Contests.displaced(self, groups: Groups) -> Map<Text, Displaced> {
   proved require @are_in(groups)
   claim every label, lost in result { lost.label == label and @justify(groups, lost) }
+  claim every contest in @all {
+    every label: Text {
+      if @drop(groups, contest, label) { result.has(label) }
+    }
+  }
 
   var displaced = Map<Text, Displaced>()
   for contest in @all {
@@ -97,18 +124,26 @@ pub spec fn Contests.are_in(self, groups: Groups) -> Bool {
   every contest in @all { contest.is_in(groups) }
 }
 
+spec fn Contest.is_between(self, groups: Groups, held: Reasons, incoming: Reasons) -> Bool {
+  @is_in(groups) and held.has(@holder) and incoming.has(@newcomer)
+}
+
+// Whether the contest's policy drops this choice.
+pub spec fn Contests.drop(self, groups: Groups, contest: Contest, label: Str) -> Bool {
+  contest.is_in(groups) and match groups.all[contest.group].policy {
+    :refuse => false
+    :displace => label == contest.holder and is_chosen(@held, label)
+    :cascade => (label == contest.holder and is_chosen(@held, label))
+      or is_implied_by(@held, contest.holder, label)
+  }
+}
+
 // Whether the newcomer has a rival in the named group, whose policy drops this choice along with
 // it.
 pub spec fn Contests.justify(self, groups: Groups, lost: Displaced) -> Bool {
   @incoming.has(lost.by) and any contest in @all {
-    contest.is_in(groups)
+    @drop(groups, contest, lost.label)
       and contest.newcomer == lost.by
       and groups.all[contest.group].name == lost.group
-      and match groups.all[contest.group].policy {
-        :refuse => false
-        :displace => lost.label == contest.holder and is_chosen(@held, lost.label)
-        :cascade => (lost.label == contest.holder and is_chosen(@held, lost.label))
-          or is_implied_by(@held, contest.holder, lost.label)
-      }
   }
 }

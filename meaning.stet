@@ -1,0 +1,60 @@
+// What an edit means, label by label, in the words that the claims on `apply` use. It's a
+// specification, so it must not call the code that settles an edit.
+
+part of labelsets
+
+spec data Edit { rules: Rules, chosen: List<Text>, add: List<Text>, remove: List<Text> }
+
+spec fn Edit.adds(self, label: Str) -> Bool { @rules.renames.is_named(@add, label) }
+
+spec fn Edit.removes(self, label: Str) -> Bool { @rules.renames.is_named(@remove, label) }
+
+// Whether this is an earlier choice that isn't removed. It may still be displaced.
+spec fn Edit.keeps(self, label: Str) -> Bool {
+  @rules.renames.is_named(@chosen, label) and not @removes(label)
+}
+
+// Whether the set has this label after the removals, and before the additions.
+spec fn Edit.holds(self, label: Str) -> Bool {
+  any source: Text {
+    @keeps(source) and @rules.implications.leads_to(source, label)
+  }
+}
+
+spec fn Edit.brings_in(self, label: Str) -> Bool { @rules.follows_from(@add, label) }
+
+// Whether the edit brings in the newcomer, while a different label holds its place in the group.
+spec fn Edit.causes(self, contest: Contest) -> Bool {
+  @holds(contest.holder)
+    and @brings_in(contest.newcomer)
+    and contest.holder != contest.newcomer
+    and @rules.groups.has(contest.group, contest.holder)
+    and @rules.groups.has(contest.group, contest.newcomer)
+}
+
+// Whether the group's policy drops this choice to make room for the newcomer.
+spec fn Edit.drops(self, choice: Str, contest: Contest) -> Bool {
+  @keeps(choice) and @causes(contest) and match @rules.groups.all[contest.group].policy {
+    :refuse => false
+    :displace => choice == contest.holder
+    :cascade => @rules.implications.leads_to(choice, contest.holder)
+  }
+}
+
+spec fn Edit.displaces(self, choice: Str) -> Bool {
+  any contest: Contest { @drops(choice, contest) }
+}
+
+// Whether this label would be chosen after the edit.
+spec fn Edit.chooses(self, label: Str) -> Bool {
+  @adds(label) or (@keeps(label) and not @displaces(label))
+}
+
+// Whether the choice is dropped for the rival, and by the group, that are reported.
+spec fn Edit.justifies(self, lost: Displaced) -> Bool {
+  any contest: Contest {
+    @drops(lost.label, contest)
+      and contest.newcomer == lost.by
+      and @rules.groups.all[contest.group].name == lost.group
+  }
+}
