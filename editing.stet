@@ -11,6 +11,15 @@ pub fn Rules.apply(self, chosen: [Text], add: [Text] = [], remove: [Text] = []) 
     fails Refusal {
   spec asked = Edit { rules: self, chosen, add, remove }
 
+  // An edit is accepted unless it has a fault, and is refused for the first kind that it has.
+  claim match asked.first_fault() {
+    none => succeeds
+    some(:added_and_removed) => fails :added_and_removed(_)
+    some(:rival_additions | :other_conflict) => fails :conflict(_)
+    some(:still_implied) => fails :still_implied(_, _)
+    some(:missing) => fails :missing(_, _)
+  }
+
   claim if succeeds { @is_consistent(result.set) }
 
   // What's added is chosen, and what's removed is gone.
@@ -51,23 +60,22 @@ pub fn Rules.apply(self, chosen: [Text], add: [Text] = [], remove: [Text] = []) 
 
   added = @renames.current_set(add)
   removed = @renames.current_set(remove)
+  prove every label: Text { added.has(label) == asked.adds(label) }
+  prove every label: Text { removed.has(label) == asked.removes(label) }
   for label in removed {
     if added.has(label) { fail :added_and_removed(label) }
   }
 
+  prove not any label: Text { asked.removes(label) and asked.adds(label) }
+
   kept = @renames.current_set(chosen).difference(removed)
-  contested = Contests.find(@groups, explain(@implications, kept), explain(@implications, added))
+  incoming = explain(@implications, added)
+  proof additions_agree(asked, incoming)
+
+  contested = Contests.find(@groups, explain(@implications, kept), incoming)
   displaced = contested.displaced(@groups)
   prove every label: Text { kept.has(label) == asked.keeps(label) }
-  prove every label: Text { contested.held.has(label) == asked.holds(label) }
-  prove every label: Text { contested.incoming.has(label) == asked.brings_in(label) }
-  prove every contest: Contest { contested.all.has(contest) == asked.causes(contest) }
-  prove every contest in contested.all {
-    every label: Text {
-      contested.drop(@groups, contest, label) == asked.drops(label, contest)
-    }
-  }
-
+  proof contests_agree(asked, contested)
   prove every _, lost in displaced { asked.justifies(lost) }
   prove every label: Text { displaced.has(label) == asked.displaces(label) }
   prove every label: Text {
@@ -79,13 +87,8 @@ pub fn Rules.apply(self, chosen: [Text], add: [Text] = [], remove: [Text] = []) 
   prove every label in remaining { @current_name(label) == label and not removed.has(label) }
 
   labels = explain(@implications, remaining)
-  prove every label, reason in labels {
-    every source in reason.implied_by {
-      is_implied_by(labels, label, source) and remaining.has(source)
-    }
-  }
-
-  prove every label, reason in labels { reason.is_chosen == is_chosen(labels, label) }
+  proof results_agree(asked, labels)
+  proof blocks_agree(asked, contested, labels)
 
   // A removal that fails may leave a conflict too, so it's reported first, as the cause.
   check_removed(labels, removed)
@@ -100,6 +103,7 @@ pub fn Rules.apply(self, chosen: [Text], add: [Text] = [], remove: [Text] = []) 
 
 fn check_removed(labels: Reasons, removed: Set<Text>) fails Refusal {
   claim succeeds == every label in removed { not labels.has(label) }
+  claim succeeds or fails :still_implied(_, _)
   claim if fails :still_implied(label, by) {
     removed.has(label) and labels.get(label) is some(reason) and reason.implied_by == by
   }

@@ -5,7 +5,7 @@ pub module
 
 must only panic explicitly
 
-part declaring, editing, meaning, unusable
+part declaring, editing, meaning, proofs/editing, unusable
 
 import ./rules/contests { Contest, Contests }
 import ./rules/groups { Group, Groups }

@@ -3,7 +3,7 @@
 
 part of labelsets
 
-spec data Edit { rules: Rules, chosen: List<Text>, add: List<Text>, remove: List<Text> }
+data Edit { rules: Rules, chosen: List<Text>, add: List<Text>, remove: List<Text> }
 
 spec fn Edit.adds(self, label: Str) -> Bool { @rules.renames.is_named(@add, label) }
 
@@ -16,6 +16,7 @@ spec fn Edit.keeps(self, label: Str) -> Bool {
 
 // Whether the set has this label after the removals, and before the additions.
 spec fn Edit.holds(self, label: Str) -> Bool {
+  opaque
   any source: Text {
     @keeps(source) and @rules.implications.leads_to(source, label)
   }
@@ -34,6 +35,7 @@ spec fn Edit.causes(self, contest: Contest) -> Bool {
 
 // Whether the group's policy drops this choice to make room for the newcomer.
 spec fn Edit.drops(self, choice: Str, contest: Contest) -> Bool {
+  opaque
   @keeps(choice) and @causes(contest) and match @rules.groups.all[contest.group].policy {
     :refuse => false
     :displace => choice == contest.holder
@@ -42,6 +44,7 @@ spec fn Edit.drops(self, choice: Str, contest: Contest) -> Bool {
 }
 
 spec fn Edit.displaces(self, choice: Str) -> Bool {
+  opaque
   any contest: Contest { @drops(choice, contest) }
 }
 
@@ -50,8 +53,52 @@ spec fn Edit.chooses(self, label: Str) -> Bool {
   @adds(label) or (@keeps(label) and not @displaces(label))
 }
 
+// Whether this label would be in the set after the edit.
+spec fn Edit.leaves(self, label: Str) -> Bool {
+  opaque
+  any source: Text {
+    @chooses(source) and @rules.implications.leads_to(source, label)
+  }
+}
+
+spec fn Edit.brings_in_rivals(self) -> Bool {
+  opaque
+  @rules.has_rivals(label => @brings_in(label))
+}
+
+// Whether a group refuses a newcomer. It makes no difference if another displaces the holder.
+spec fn Edit.is_vetoed(self) -> Bool {
+  opaque
+  any contest: Contest {
+    @causes(contest) and @rules.groups.all[contest.group].policy is :refuse
+  }
+}
+
+spec fn Edit.leaves_rivals(self) -> Bool {
+  opaque
+  @rules.has_rivals(label => @leaves(label))
+}
+
+spec fn Edit.fills_groups(self) -> Bool {
+  opaque
+  @rules.has_all_required(label => @leaves(label))
+}
+
+type Fault = added_and_removed | rival_additions | still_implied | other_conflict | missing
+
+// The faults are tried in the order that NOTES.md gives.
+spec fn Edit.first_fault(self) -> Fault? {
+  if any label: Text { @removes(label) and @adds(label) } { return :added_and_removed }
+  if @brings_in_rivals() { return :rival_additions }
+  if any label: Text { @removes(label) and @leaves(label) } { return :still_implied }
+  if @is_vetoed() or @leaves_rivals() { return :other_conflict }
+  if not @fills_groups() { return :missing }
+  none
+}
+
 // Whether the choice is dropped for the rival, and by the group, that are reported.
 spec fn Edit.justifies(self, lost: Displaced) -> Bool {
+  opaque
   any contest: Contest {
     @drops(lost.label, contest)
       and contest.newcomer == lost.by

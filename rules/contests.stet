@@ -29,11 +29,12 @@ pub fn Contests.find(groups: Groups, take held: Reasons, take incoming: Reasons)
     identical(result.held, old held) and identical(result.incoming, old incoming)
   }
 
-  claim if succeeds { result.are_in(groups) } else { fails :conflict(_) }
+  claim succeeds == groups.has_no_rivals(old incoming)
+  claim if fails :conflict(conflict) { groups.is_conflict_in(old incoming, conflict) }
   claim if succeeds {
-    every contest: Contest {
-      result.all.has(contest) == contest.is_between(groups, result.held, result.incoming)
-    }
+    result.are_in(groups) and result.are_all_in(groups)
+  } else {
+    fails :conflict(_)
   }
 
   newcomers = groups.holders(incoming) catch conflict { fail :conflict(conflict) }
@@ -70,11 +71,7 @@ pub fn Contests.find(groups: Groups, take held: Reasons, take incoming: Reasons)
 pub fn Contests.displaced(self, groups: Groups) -> Map<Text, Displaced> {
   proved require @are_in(groups)
   claim every label, lost in result { lost.label == label and @justify(groups, lost) }
-  claim every contest in @all {
-    every label: Text {
-      if @drop(groups, contest, label) { result.has(label) }
-    }
-  }
+  claim every label: Text { result.has(label) == @displace(groups, label) }
 
   var displaced = Map<Text, Displaced>()
   for contest in @all {
@@ -104,6 +101,7 @@ fn losers(policy: Policy, holder: Str, reason: Reason) -> List<Text> {
 pub fn Contests.check(self, groups: Groups, after: Reasons) fails Refusal {
   proved require @are_in(groups)
   claim succeeds or fails :conflict(_)
+  claim fails == @block(groups, after)
 
   for contest in @all {
     group = groups.all[contest.group]
@@ -126,6 +124,27 @@ pub spec fn Contests.are_in(self, groups: Groups) -> Bool {
 
 spec fn Contest.is_between(self, groups: Groups, held: Reasons, incoming: Reasons) -> Bool {
   @is_in(groups) and held.has(@holder) and incoming.has(@newcomer)
+}
+
+// Whether these are exactly the contests that there are.
+pub spec fn Contests.are_all_in(self, groups: Groups) -> Bool {
+  opaque
+  every contest: Contest {
+    @all.has(contest) == contest.is_between(groups, @held, @incoming)
+  }
+}
+
+pub spec fn Contests.block(self, groups: Groups, after: Reasons) -> Bool {
+  opaque
+  any contest in @all {
+    contest.is_in(groups)
+      and (groups.all[contest.group].policy is :refuse or after.has(contest.holder))
+  }
+}
+
+pub spec fn Contests.displace(self, groups: Groups, label: Str) -> Bool {
+  opaque
+  any contest in @all { @drop(groups, contest, label) }
 }
 
 // Whether the contest's policy drops this choice.

@@ -104,7 +104,10 @@ pub fn Groups.holders(self, labels: Reasons) -> Map<GroupId, Text> fails Conflic
 pub fn Groups.check(self, labels: Reasons) fails Refusal {
   claim succeeds == (@has_no_rivals(labels) and @has_all_required(labels))
   claim succeeds or fails :conflict(_) or fails :missing(_, _)
-  claim if fails :conflict(conflict) { @is_conflict_in(labels, conflict) }
+  claim if fails :conflict(conflict) {
+    not @has_no_rivals(labels) and @is_conflict_in(labels, conflict)
+  }
+
   claim if fails :missing(name, options) {
     @has_no_rivals(labels)
       and @require_one_of(name, options)

@@ -72,6 +72,7 @@ spec fn Implications.is_closed(self, labels: SpecSet<Text>) -> Bool {
 // Whether the rules leave no way to have `from` without `to`. So a label leads to itself, and to
 // each label that a chain of implications reaches from it.
 pub spec fn Implications.leads_to(self, from: Str, to: Str) -> Bool {
+  opaque
   every labels: SpecSet<Text> {
     if @is_closed(labels) and labels.has(from) { labels.has(to) }
   }

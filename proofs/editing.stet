@@ -1,0 +1,71 @@
+// Lemmas that tie each stage of `apply` to what meaning.stet says of the edit.
+
+part of labelsets
+
+// Whether these are the labels and reasons that the choices which pass this test give.
+spec fn Rules.is_made_by(self, labels: Reasons, is_choice: fn(Text) -> Bool) -> Bool {
+  explains(labels, @implications)
+    and (every label: Text { is_chosen(labels, label) == is_choice(label) })
+    and every label: Text {
+      labels.has(label)
+        == any source: Text { is_choice(source) and @implications.leads_to(source, label) }
+    }
+}
+
+proof fn additions_agree(asked: Edit, incoming: Reasons) {
+  require asked.rules.is_made_by(incoming, label => asked.adds(label))
+  claim every label: Text { incoming.has(label) == asked.brings_in(label) }
+  claim asked.rules.groups.has_no_rivals(incoming) == not asked.brings_in_rivals()
+
+  prove every label: Text { incoming.has(label) == asked.brings_in(label) }
+}
+
+proof fn contests_agree(asked: Edit, contested: Contests) {
+  require asked.rules.is_made_by(contested.held, label => asked.keeps(label))
+  require every label: Text { contested.incoming.has(label) == asked.brings_in(label) }
+  require contested.are_all_in(asked.rules.groups)
+  claim every contest: Contest { contested.all.has(contest) == asked.causes(contest) }
+  claim every label: Text {
+    contested.displace(asked.rules.groups, label) == asked.displaces(label)
+  }
+
+  claim every lost: Displaced {
+    if contested.justify(asked.rules.groups, lost) { asked.justifies(lost) }
+  }
+
+  prove every label: Text { contested.held.has(label) == asked.holds(label) }
+  prove every contest: Contest { contested.all.has(contest) == asked.causes(contest) }
+  prove every contest in contested.all {
+    every label: Text {
+      contested.drop(asked.rules.groups, contest, label) == asked.drops(label, contest)
+    }
+  }
+}
+
+proof fn results_agree(asked: Edit, labels: Reasons) {
+  require asked.rules.is_made_by(labels, label => asked.chooses(label))
+  claim every label: Text { labels.has(label) == asked.leaves(label) }
+  claim asked.rules.groups.has_no_rivals(labels) == not asked.leaves_rivals()
+  claim asked.rules.groups.has_all_required(labels) == asked.fills_groups()
+  claim every label, reason in labels {
+    asked.rules.is_due_to(Rival { label, reason }, choice => asked.chooses(choice))
+  }
+
+  prove every label: Text { labels.has(label) == asked.leaves(label) }
+}
+
+// A holder that stays meets the newcomer, since additions are never displaced.
+proof fn blocks_agree(asked: Edit, contested: Contests, labels: Reasons) {
+  require every contest: Contest { contested.all.has(contest) == asked.causes(contest) }
+  require every label: Text { labels.has(label) == asked.leaves(label) }
+  claim if contested.block(asked.rules.groups, labels) {
+    asked.is_vetoed() or asked.leaves_rivals()
+  } else {
+    not asked.is_vetoed()
+  }
+
+  prove every contest in contested.all {
+    asked.leaves(contest.newcomer)
+      and asked.rules.groups.are_rivals(contest.holder, contest.newcomer)
+  }
+}
