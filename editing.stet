@@ -58,6 +58,13 @@ pub fn Rules.apply(self, chosen: [Text], add: [Text] = [], remove: [Text] = []) 
     }
   }
 
+  // Every other refusal is true of the edit too.
+  claim if fails :added_and_removed(label) { asked.adds(label) and asked.removes(label) }
+  claim if fails :conflict(conflict) { asked.has_conflict(conflict) }
+  claim if fails :missing(group, options) {
+    @groups.require_one_of(group, options) and every label in options { not asked.leaves(label) }
+  }
+
   added = @renames.current_set(add)
   removed = @renames.current_set(remove)
   prove every label: Text { added.has(label) == asked.adds(label) }
@@ -89,6 +96,8 @@ pub fn Rules.apply(self, chosen: [Text], add: [Text] = [], remove: [Text] = []) 
   labels = explain(@implications, remaining)
   proof results_agree(asked, labels)
   proof blocks_agree(asked, contested, labels)
+  proof contest_reports_agree(asked, contested, labels)
+  proof old_conflicts_agree(asked, contested, labels)
 
   // A removal that fails may leave a conflict too, so it's reported first, as the cause.
   check_removed(labels, removed)

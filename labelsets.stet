@@ -8,7 +8,7 @@ must only panic explicitly
 part declaring, editing, meaning, proofs/editing, unusable
 
 import ./rules/contests { Contest, Contests }
-import ./rules/groups { Group, Groups }
+import ./rules/groups { Group, GroupId, Groups }
 import ./rules/implications { Implications }
 import ./rules/reasons { Reasons, explain, explains, has_all_implied, is_chosen, is_implied_by }
 import ./rules/refusal

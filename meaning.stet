@@ -66,12 +66,14 @@ spec fn Edit.brings_in_rivals(self) -> Bool {
   @rules.has_rivals(label => @brings_in(label))
 }
 
-// Whether a group refuses a newcomer. It makes no difference if another displaces the holder.
+// Whether the group refuses the newcomer. It makes no difference if another displaces the holder.
+spec fn Edit.is_vetoed_in(self, contest: Contest) -> Bool {
+  @causes(contest) and @rules.groups.all[contest.group].policy is :refuse
+}
+
 spec fn Edit.is_vetoed(self) -> Bool {
   opaque
-  any contest: Contest {
-    @causes(contest) and @rules.groups.all[contest.group].policy is :refuse
-  }
+  any contest: Contest { @is_vetoed_in(contest) }
 }
 
 spec fn Edit.leaves_rivals(self) -> Bool {
@@ -104,4 +106,29 @@ spec fn Edit.justifies(self, lost: Displaced) -> Bool {
       and contest.newcomer == lost.by
       and @rules.groups.all[contest.group].name == lost.group
   }
+}
+
+// Whether the edit has this conflict, with each side in its place and blamed on the right choices.
+spec fn Edit.has_conflict(self, conflict: Conflict) -> Bool {
+  opaque
+  if @brings_in_rivals() {
+    return @rules.is_conflict_among(conflict, choice => @adds(choice))
+  }
+
+  if @brings_in(conflict.first.label) { return false }
+
+  // Both were there before, so the choices were saved under other rules.
+  if not @brings_in(conflict.second.label) {
+    return @rules.is_conflict_among(conflict, choice => @chooses(choice))
+  }
+
+  @rules.is_due_to(conflict.second, choice => @adds(choice))
+    and if @leaves(conflict.first.label) {
+      @rules.is_due_to(conflict.first, choice => @chooses(choice))
+        and @rules.groups.forbid(conflict)
+    } else {
+      @rules.is_due_to(conflict.first, choice => @keeps(choice)) and any contest: Contest {
+        @is_vetoed_in(contest) and contest.is_named_by(@rules.groups, conflict)
+      }
+    }
 }

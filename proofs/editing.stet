@@ -16,6 +16,11 @@ proof fn additions_agree(asked: Edit, incoming: Reasons) {
   require asked.rules.is_made_by(incoming, label => asked.adds(label))
   claim every label: Text { incoming.has(label) == asked.brings_in(label) }
   claim asked.rules.groups.has_no_rivals(incoming) == not asked.brings_in_rivals()
+  claim every conflict: Conflict {
+    if asked.brings_in_rivals() and asked.rules.groups.is_conflict_in(incoming, conflict) {
+      asked.has_conflict(conflict)
+    }
+  }
 
   prove every label: Text { incoming.has(label) == asked.brings_in(label) }
 }
@@ -67,5 +72,55 @@ proof fn blocks_agree(asked: Edit, contested: Contests, labels: Reasons) {
   prove every contest in contested.all {
     asked.leaves(contest.newcomer)
       and asked.rules.groups.are_rivals(contest.holder, contest.newcomer)
+  }
+}
+
+proof fn contest_reports_agree(asked: Edit, contested: Contests, labels: Reasons) {
+  require not asked.brings_in_rivals()
+  require asked.rules.is_made_by(contested.held, label => asked.keeps(label))
+  require asked.rules.is_made_by(contested.incoming, label => asked.adds(label))
+  require asked.rules.is_made_by(labels, label => asked.chooses(label))
+  require every contest: Contest { contested.all.has(contest) == asked.causes(contest) }
+  claim every conflict: Conflict {
+    if contested.report(asked.rules.groups, labels, conflict) { asked.has_conflict(conflict) }
+  }
+
+  prove every label: Text { labels.has(label) == asked.leaves(label) }
+  prove every contest in contested.all {
+    asked.causes(contest)
+      and asked.rules.groups.are_rivals(contest.holder, contest.newcomer)
+      and not asked.brings_in(contest.holder)
+  }
+}
+
+// A rival of a label that's brought in is in a contest, so any other conflict was there before.
+proof fn old_conflicts_agree(asked: Edit, contested: Contests, labels: Reasons) {
+  require not asked.brings_in_rivals()
+  require asked.rules.is_made_by(labels, label => asked.chooses(label))
+  require every contest: Contest { contested.all.has(contest) == asked.causes(contest) }
+  claim every conflict: Conflict {
+    if not contested.block(asked.rules.groups, labels)
+        and asked.rules.groups.is_conflict_in(labels, conflict) {
+      asked.has_conflict(conflict)
+    }
+  }
+
+  spec groups = asked.rules.groups
+  prove every label, _ in labels { asked.holds(label) or asked.brings_in(label) }
+  prove every id: GroupId {
+    every holder: Text {
+      every newcomer: Text {
+        if groups.has(id, holder)
+            and groups.has(id, newcomer)
+            and holder != newcomer
+            and labels.has(holder)
+            and asked.brings_in(newcomer) {
+          contested.block(groups, labels)
+        }
+      }
+    }
+  } by {
+    prove groups.are_rivals(holder, newcomer)
+    prove asked.causes(Contest { group: id, holder, newcomer })
   }
 }

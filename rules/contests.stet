@@ -102,6 +102,7 @@ pub fn Contests.check(self, groups: Groups, after: Reasons) fails Refusal {
   proved require @are_in(groups)
   claim succeeds or fails :conflict(_)
   claim fails == @block(groups, after)
+  claim if fails :conflict(conflict) { @report(groups, after, conflict) }
 
   for contest in @all {
     group = groups.all[contest.group]
@@ -116,6 +117,13 @@ pub fn Contests.check(self, groups: Groups, after: Reasons) fails Refusal {
 
 spec fn Contest.is_in(self, groups: Groups) -> Bool {
   @holder != @newcomer and groups.has(@group, @holder) and groups.has(@group, @newcomer)
+}
+
+pub spec fn Contest.is_named_by(self, groups: Groups, conflict: Conflict) -> Bool {
+  @is_in(groups)
+    and conflict.group == groups.all[@group].name
+    and conflict.first.label == @holder
+    and conflict.second.label == @newcomer
 }
 
 pub spec fn Contests.are_in(self, groups: Groups) -> Bool {
@@ -139,6 +147,19 @@ pub spec fn Contests.block(self, groups: Groups, after: Reasons) -> Bool {
   any contest in @all {
     contest.is_in(groups)
       and (groups.all[contest.group].policy is :refuse or after.has(contest.holder))
+  }
+}
+
+// Whether the conflict describes a contest that blocks the edit.
+pub spec fn Contests.report(self, groups: Groups, after: Reasons, conflict: Conflict) -> Bool {
+  opaque
+  conflict.second.is_in(@incoming) and any contest in @all {
+    contest.is_named_by(groups, conflict)
+      and if after.has(contest.holder) {
+        conflict.first.is_in(after)
+      } else {
+        conflict.first.is_in(@held) and groups.all[contest.group].policy is :refuse
+      }
   }
 }
 
