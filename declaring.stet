@@ -98,9 +98,11 @@ spec fn declares_implication(names: Renames, rule: Rule, from: Str, to: Str) -> 
 
 spec fn declares_group(names: Renames, rule: Rule, group: Group) -> Bool {
   group.is_required == (rule is :exactly_one(_, _, _)) and match rule {
-    :excludes(first, second, policy) => group.policy == policy and every label: Text {
-      group.labels.has(label) == (label == names.current(first) or label == names.current(second))
-    }
+    :excludes(first, second, policy) => group.name == "{first}/{second}"
+      and group.policy == policy
+      and every label: Text {
+        group.labels.has(label) == (label == names.current(first) or label == names.current(second))
+      }
     :at_most_one(name, labels, policy) | :exactly_one(name, labels, policy) => group.name == name
       and group.policy == policy
       and every label: Text { group.labels.has(label) == names.is_named(labels, label) }

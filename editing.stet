@@ -51,6 +51,14 @@ pub fn Rules.apply(self, chosen: [Text], add: [Text] = [], remove: [Text] = []) 
     every lost in result.displaced { asked.justifies(lost) }
   }
 
+  // Every retired name that was given is reported, and nothing else is.
+  claim if succeeds {
+    every renamed: Renamed {
+      result.renamed.has(renamed)
+        == ((chosen + add + remove).has(renamed.name) and @renames.replace(renamed))
+    }
+  }
+
   // A refused removal blames exactly the choices that would remain and imply the label.
   claim if fails :still_implied(label, by) {
     asked.removes(label) and by.size > 0 and every source: Text {

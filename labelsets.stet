@@ -39,10 +39,18 @@ pub type LabelSet {
 
 LabelSet is Equal
 
-pub fn LabelSet.has(self, label: Str) -> Bool { @reasons.has(label) }
+pub fn LabelSet.has(self, label: Str) -> Bool {
+  claim result == (@reasons.get(label) is not none)
+
+  @reasons.has(label)
+}
 
 // Returns every label, whether it's chosen or implied. These are the ones to show and search.
-pub fn LabelSet.labels(self) -> List<Text> { @reasons.keys() }
+pub fn LabelSet.labels(self) -> List<Text> {
+  claim every label: Text { result.has(label) == @reasons.has(label) }
+
+  @reasons.keys()
+}
 
 // Returns the labels that were chosen. These are the ones to save.
 pub fn LabelSet.chosen(self) -> List<Text> {

@@ -28,6 +28,10 @@ pub fn Renames.current_set(self, names: [Text]) -> Set<Text> {
 
 // Returns each of these names that's retired, once, with the label that it means today.
 pub fn Renames.retired_among(self, names: [Text]) -> List<Renamed> {
+  claim every renamed: Renamed {
+    result.has(renamed) == (names.has(renamed.name) and @replace(renamed))
+  }
+
   retired = Set.of(names.filter(name => @current_names.has(name)))
   retired.map(name => Renamed { name, replacement: @current(name) })
 }
@@ -124,4 +128,9 @@ spec fn is_retired(declared: [Rule], name: Str) -> Bool {
 // Whether one of the names means this label.
 pub spec fn Renames.is_named(self, names: [Text], label: Str) -> Bool {
   any name in names { @current(name) == label }
+}
+
+// Whether the name is retired, and means this replacement today.
+pub spec fn Renames.replace(self, renamed: Renamed) -> Bool {
+  renamed.replacement == @current(renamed.name) and renamed.replacement != renamed.name
 }
