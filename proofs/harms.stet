@@ -1,0 +1,65 @@
+// Lemmas for harms.stet.
+
+part of labelsets
+
+proof fn harmless_edit_has_no_fault(asked: Edit) {
+  require asked.is_harmless()
+  claim asked.first_fault() is none
+  claim every label: Text { not asked.displaces(label) }
+
+  prove every contest: Contest { not asked.causes(contest) } by {
+    prove if asked.causes(contest) {
+      asked.rules.groups.are_rivals(contest.holder, contest.newcomer)
+    }
+  }
+
+  prove every label: Text { not asked.displaces(label) }
+  prove every label: Text {
+    asked.leaves(label) == (asked.holds(label) or asked.brings_in(label))
+  }
+
+  prove not asked.brings_in_rivals()
+  prove not asked.leaves_rivals()
+  prove asked.fills_groups()
+}
+
+proof fn newcomer_is_vetoed(asked: Edit, id: GroupId, holder: Text) {
+  require holder.size <= Size.max_items()
+  require asked.holds(holder) and asked.rules.groups.has(id, holder)
+  require asked.rules.groups.all[id].policy is :refuse
+  claim every newcomer: Text {
+    if asked.leaves(newcomer)
+        and asked.rules.groups.has(id, newcomer)
+        and not asked.holds(newcomer) {
+      asked.is_vetoed()
+    }
+  } by {
+    prove asked.brings_in(newcomer)
+    prove asked.is_vetoed_in(Contest { group: id, holder, newcomer })
+  }
+}
+
+proof fn labels_follow_from_choices(rules: Rules, set: LabelSet) {
+  require explains(set.reasons, rules.implications)
+  claim every label: Text {
+    set.has(label) == any source: Text {
+      is_chosen(set.reasons, source) and rules.implications.leads_to(source, label)
+    }
+  }
+
+  prove every label, reason in set.reasons {
+    if reason.is_chosen {
+      is_chosen(set.reasons, label) and rules.implications.leads_to(label, label)
+    } else {
+      is_implied_by(set.reasons, label, reason.implied_by[0])
+    }
+  }
+
+  prove every source: Text {
+    every label: Text {
+      if is_chosen(set.reasons, source) and rules.implications.leads_to(source, label) {
+        source == label or is_implied_by(set.reasons, label, source)
+      }
+    }
+  }
+}
