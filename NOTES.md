@@ -11,6 +11,9 @@
 - **Is a label unusable if it only rules out every option of a required group?** It isn't reported.
   "Its own implications" is read as two rivals among the label and what it implies. Any set that has
   such a label is still refused.
+- **Does the name `a/b` that `:excludes` makes count as a group's name?** Not for "two groups of one
+  name", which only compares names that the user wrote. So a pair may be declared twice, or share its
+  name with another group. All of them apply, but a report's `group` doesn't tell them apart.
 
 ## What must always hold
 1. An accepted set has everything that its labels imply.

@@ -8,6 +8,13 @@ pub fn Rules.new(declared: [Rule]) -> Rules fails BadRule {
   claim if succeeds { result.has_implications_of(declared) }
   claim if succeeds { result.has_groups_of(declared) }
 
+  // Rules are refused just when they have a mistake, and for one that they have.
+  claim if succeeds {
+    every mistake: BadRule { not has_mistake(declared, mistake) }
+  }
+
+  claim if fails mistake { has_mistake(declared, mistake) }
+
   check_group_names(declared)
 
   var rules = Rules {
@@ -22,8 +29,21 @@ pub fn Rules.new(declared: [Rule]) -> Rules fails BadRule {
 }
 
 fn check_group_names(declared: [Rule]) fails BadRule {
+  claim if succeeds {
+    every name: Text { not is_duplicate_group(declared, name) }
+  } else {
+    fails :duplicate_group(_)
+  }
+
+  claim if fails :duplicate_group(name) { is_duplicate_group(declared, name) }
+
   var names = Set<Text>()
-  for rule in declared {
+  for at, rule in declared {
+    invariant every name: Text {
+      declared[..at].count(earlier => names_group(earlier, name))
+        == if names.has(name) { 1 } else { 0 }
+    }
+
     if rule is :at_most_one(name, _, _) | :exactly_one(name, _, _) and not names.add(name) {
       fail :duplicate_group(name)
     }
@@ -49,6 +69,12 @@ fn Rules.declare(edit self, rule: Rule) fails BadRule {
     }
   }
 
+  claim if succeeds {
+    every mistake: BadRule { not is_mistaken(@renames, rule, mistake) }
+  }
+
+  claim if fails mistake { is_mistaken(@renames, rule, mistake) }
+
   match rule {
     :implies(label, implied) =>
       @implications.add(@renames.current(label), @renames.current(implied))
@@ -68,6 +94,36 @@ fn Rules.declare(edit self, rule: Rule) fails BadRule {
 
 fn Rules.add_group(edit self, name: Str, labels: [Text], policy: Policy, is_required: Bool) {
   @groups.add(Group { name, labels: @renames.current_set(labels), is_required, policy })
+}
+
+spec fn has_mistake(declared: [Rule], mistake: BadRule) -> Bool {
+  match mistake {
+    :duplicate_group(name) => is_duplicate_group(declared, name)
+    :retired_twice(name) => renames.is_retired_twice(declared, name)
+    :retired_in_cycle(name) => renames.is_retired_forever(declared, name)
+    :no_options(_) | :excludes_itself(_) => Renames.new(declared) returns names
+      and any rule in declared { is_mistaken(names, rule, mistake) }
+  }
+}
+
+spec fn is_duplicate_group(declared: [Rule], name: Str) -> Bool {
+  declared.count(rule => names_group(rule, name)) > 1
+}
+
+spec fn names_group(rule: Rule, name: Str) -> Bool {
+  rule is :at_most_one(group, _, _) | :exactly_one(group, _, _) and group == name
+}
+
+// Whether this rule has the mistake by itself.
+spec fn is_mistaken(names: Renames, rule: Rule, mistake: BadRule) -> Bool {
+  match rule {
+    :excludes(first, second, _) => mistake is :excludes_itself(label)
+      and names.current(first) == label
+      and names.current(second) == label
+    :exactly_one(name, labels, _) =>
+      mistake is :no_options(group) and group == name and labels.is_empty()
+    :implies(_, _) | :at_most_one(_, _, _) | :retired(_, _) => false
+  }
 }
 
 spec fn Rules.has_implications_of(self, declared: [Rule]) -> Bool {

@@ -10,8 +10,26 @@ pub data Renamed { name: Text, replacement: Text }
 
 pub fn Renames.new(declared: [Rule]) -> Renames fails BadRule {
   claim if succeeds { result.match_rules(declared) }
+  claim if succeeds {
+    every name: Text {
+      not is_retired_twice(declared, name) and not is_retired_forever(declared, name)
+    }
+  }
 
-  Renames { current_names: follow_chains(replacements(declared)) }
+  claim succeeds or fails :retired_twice(_) or fails :retired_in_cycle(_)
+  claim if fails :retired_twice(name) { is_retired_twice(declared, name) }
+  claim if fails :retired_in_cycle(name) { is_retired_forever(declared, name) }
+
+  links = replacements(declared)
+  prove every name: Text {
+    every next: Text { retires(declared, name, next) == (links.get(name) == next) }
+  }
+
+  prove every names: Set<Text> {
+    is_endless(links, names) == replace_each_other(declared, names)
+  }
+
+  Renames { current_names: follow_chains(links) }
 }
 
 // Returns the label that a name means today.
@@ -52,9 +70,15 @@ fn replacements(declared: [Rule]) -> Map<Text, Text> fails BadRule {
     }
   }
 
+  claim succeeds or fails :retired_twice(_)
+  claim if fails :retired_twice(name) { is_retired_twice(declared, name) }
+
   var found = Map<Text, Text>()
   for rule in declared {
+    invariant every from, to in found { retires(declared, from, to) }
+
     :retired(name, next) = rule else continue
+    prove retires(declared, name, next)
     if found.get_or_insert(name, next) != next { fail :retired_twice(name) }
   }
 
@@ -67,9 +91,16 @@ fn follow_chains(links: Map<Text, Text>) -> Map<Text, Text> fails BadRule {
     are_chain_ends(result, links) and every name, _ in links { result.has(name) }
   }
 
+  claim if succeeds { avoids_cycles(result, links) } else { fails :retired_in_cycle(_) }
+  claim if fails :retired_in_cycle(name) {
+    any names: Set<Text> { is_endless(links, names) and names.has(name) }
+  }
+
   var ends = Map<Text, Text>(), unfollowed = copy links
   for start, _ in links {
     invariant are_chain_ends(ends, links)
+    invariant avoids_cycles(ends, links)
+    invariant every name, _ in links { unfollowed.has(name) or ends.has(name) }
     invariant every name, _ in links { _rest.has(name) or ends.has(name) }
     invariant every name, next in unfollowed { links.get(name) == next and not ends.has(name) }
 
@@ -85,9 +116,18 @@ fn follow_chains(links: Map<Text, Text>) -> Map<Text, Text> fails BadRule {
         not ends.has(name) and links.get(name) is some(to) and (to == last or chain.has(to))
       }
 
+      invariant every name, _ in links { unfollowed.has(name) or ends.has(name) or chain.has(name) }
+      invariant every names: Set<Text> {
+        every name in chain {
+          if is_endless(links, names) and names.has(name) { names.has(last) }
+        }
+      }
+
       chain.add(last)
       last = next
     }
+
+    prove if chain.has(last) { is_endless(links, chain) }
 
     // A link that was followed before is in an earlier chain, or else this one has looped back.
     if links.has(last) { last = ends.get(last) else fail :retired_in_cycle(last) }
@@ -109,6 +149,44 @@ fn follow_chains(links: Map<Text, Text>) -> Map<Text, Text> fails BadRule {
 spec fn are_chain_ends(ends: Map<Text, Text>, links: Map<Text, Text>) -> Bool {
   every name, end in ends {
     not links.has(end) and links.get(name) is some(next) and current_name(ends, next) == end
+  }
+}
+
+// Whether each of these names links to another of them, so that none has a chain that ends.
+spec fn is_endless(links: Map<Text, Text>, names: Set<Text>) -> Bool {
+  opaque
+  every name in names { links.get(name) is some(next) and names.has(next) }
+}
+
+spec fn avoids_cycles(ends: Map<Text, Text>, links: Map<Text, Text>) -> Bool {
+  every names: Set<Text> {
+    every name, _ in ends { not (is_endless(links, names) and names.has(name)) }
+  }
+}
+
+spec fn retires(declared: [Rule], name: Str, replacement: Str) -> Bool {
+  any rule in declared {
+    rule is :retired(from, to) and from == name and to == replacement
+  }
+}
+
+pub spec fn is_retired_twice(declared: [Rule], name: Str) -> Bool {
+  any a: Text {
+    any b: Text {
+      a != b and retires(declared, name, a) and retires(declared, name, b)
+    }
+  }
+}
+
+// Whether a name's replacements never reach one that's in use.
+pub spec fn is_retired_forever(declared: [Rule], name: Str) -> Bool {
+  any names: Set<Text> { replace_each_other(declared, names) and names.has(name) }
+}
+
+spec fn replace_each_other(declared: [Rule], names: Set<Text>) -> Bool {
+  opaque
+  every name in names {
+    any next in names { retires(declared, name, next) }
   }
 }
 

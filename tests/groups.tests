@@ -57,3 +57,14 @@ test "groups that can't mean what they say are refused" {
     :exactly_one("size", ["M"], :refuse),
   ]) fails :duplicate_group("size")
 }
+
+test "the name that a pair is given isn't reserved, and sharing it doesn't merge two groups" {
+  rules = Rules.new([
+    :excludes("a", "b", :displace),
+    :excludes("a", "b", :refuse),
+    :at_most_one("a/b", ["c", "d"], :displace),
+  ])
+
+  expect rules.apply(["a", "c"], add: ["d"]).set.labels() == ["a", "d"]
+  expect rules.apply(["a"], add: ["b"]) fails :conflict(Conflict { group: "a/b", .. })
+}
