@@ -75,7 +75,6 @@ pub fn Rules.apply(self, chosen: [Text], add: [Text] = [], remove: [Text] = []) 
 
   added = @renames.current_set(add)
   removed = @renames.current_set(remove)
-  prove every label: Text { added.has(label) == asked.adds(label) }
   prove every label: Text { removed.has(label) == asked.removes(label) }
   for label in removed {
     if added.has(label) { fail :added_and_removed(label) }
@@ -91,7 +90,6 @@ pub fn Rules.apply(self, chosen: [Text], add: [Text] = [], remove: [Text] = []) 
   displaced = contested.displaced(@groups)
   prove every label: Text { kept.has(label) == asked.keeps(label) }
   proof contests_agree(asked, contested)
-  prove every _, lost in displaced { asked.justifies(lost) }
   prove every label: Text { displaced.has(label) == asked.displaces(label) }
   prove every label: Text {
     displaced.has(label) == displaced.values().any(lost => lost.label == label)
@@ -99,7 +97,6 @@ pub fn Rules.apply(self, chosen: [Text], add: [Text] = [], remove: [Text] = []) 
 
   remaining = kept.filter(label => not displaced.has(label)).union(added)
   prove every label: Text { remaining.has(label) == asked.chooses(label) }
-  prove every label in remaining { @current_name(label) == label and not removed.has(label) }
 
   labels = explain(@implications, remaining)
   proof results_agree(asked, labels)

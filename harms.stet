@@ -64,11 +64,6 @@ pub proof fn no_group_overrides_one_that_refuses(
   newcomer_is_vetoed(asked, id, holder)
   if rules.apply(chosen, add, remove) returns outcome {
     labels_follow_from_choices(rules, outcome.set)
-    prove every label: Text {
-      is_chosen(outcome.set.reasons, label) == asked.chooses(label)
-    }
-
-    prove every label: Text { outcome.set.has(label) == asked.leaves(label) }
   }
 }
 

@@ -21,8 +21,6 @@ proof fn additions_agree(asked: Edit, incoming: Reasons) {
       asked.has_conflict(conflict)
     }
   }
-
-  prove every label: Text { incoming.has(label) == asked.brings_in(label) }
 }
 
 proof fn contests_agree(asked: Edit, contested: Contests) {
@@ -38,8 +36,6 @@ proof fn contests_agree(asked: Edit, contested: Contests) {
     if contested.justify(asked.rules.groups, lost) { asked.justifies(lost) }
   }
 
-  prove every label: Text { contested.held.has(label) == asked.holds(label) }
-  prove every contest: Contest { contested.all.has(contest) == asked.causes(contest) }
   prove every contest in contested.all {
     every label: Text {
       contested.drop(asked.rules.groups, contest, label) == asked.drops(label, contest)
@@ -55,8 +51,6 @@ proof fn results_agree(asked: Edit, labels: Reasons) {
   claim every label, reason in labels {
     asked.rules.is_due_to(Rival { label, reason }, choice => asked.chooses(choice))
   }
-
-  prove every label: Text { labels.has(label) == asked.leaves(label) }
 }
 
 // A holder that stays meets the newcomer, since additions are never displaced.

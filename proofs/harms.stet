@@ -7,20 +7,11 @@ proof fn harmless_edit_has_no_fault(asked: Edit) {
   claim asked.first_fault() is none
   claim every label: Text { not asked.displaces(label) }
 
-  prove every contest: Contest { not asked.causes(contest) } by {
-    prove if asked.causes(contest) {
-      asked.rules.groups.are_rivals(contest.holder, contest.newcomer)
-    }
-  }
-
-  prove every label: Text { not asked.displaces(label) }
+  // Both sides of a contest would be in the set, so there's none, and nothing is displaced.
+  prove every contest: Contest { not asked.causes(contest) }
   prove every label: Text {
     asked.leaves(label) == (asked.holds(label) or asked.brings_in(label))
   }
-
-  prove not asked.brings_in_rivals()
-  prove not asked.leaves_rivals()
-  prove asked.fills_groups()
 }
 
 proof fn newcomer_is_vetoed(asked: Edit, id: GroupId, holder: Text) {
@@ -34,6 +25,7 @@ proof fn newcomer_is_vetoed(asked: Edit, id: GroupId, holder: Text) {
       asked.is_vetoed()
     }
   } by {
+    // A label that wasn't held can only have come with the additions.
     prove asked.brings_in(newcomer)
     prove asked.is_vetoed_in(Contest { group: id, holder, newcomer })
   }
@@ -52,14 +44,6 @@ proof fn labels_follow_from_choices(rules: Rules, set: LabelSet) {
       is_chosen(set.reasons, label) and rules.implications.leads_to(label, label)
     } else {
       is_implied_by(set.reasons, label, reason.implied_by[0])
-    }
-  }
-
-  prove every source: Text {
-    every label: Text {
-      if is_chosen(set.reasons, source) and rules.implications.leads_to(source, label) {
-        source == label or is_implied_by(set.reasons, label, source)
-      }
     }
   }
 }

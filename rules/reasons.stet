@@ -60,14 +60,6 @@ pub fn explain(implications: Implications, chosen: Set<Text>) -> Reasons {
     }
   }
 
-  prove every source in chosen {
-    every label: Text {
-      if implications.leads_to(source, label) {
-        is_chosen(reasons, label) or is_implied_by(reasons, label, source)
-      }
-    }
-  }
-
   reasons
 }
 

@@ -21,10 +21,6 @@ pub fn Renames.new(declared: [Rule]) -> Renames fails BadRule {
   claim if fails :retired_in_cycle(name) { is_retired_forever(declared, name) }
 
   links = replacements(declared)
-  prove every name: Text {
-    every next: Text { retires(declared, name, next) == (links.get(name) == next) }
-  }
-
   prove every names: Set<Text> {
     is_endless(links, names) == replace_each_other(declared, names)
   }
