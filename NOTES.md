@@ -37,7 +37,8 @@
   removed, rivals among the additions, a removed label that's still implied, any other conflict, and a
   missing group.
 - In a conflict, a rival that the additions bring in is blamed on them alone. Any other is blamed on
-  the choices that the edit would leave, or, if it would displace all of its supports, on those.
+  the choices that the edit would leave. If none of those gives it, as when a group refuses and another
+  displaces, it's blamed on the choices that would have been displaced.
 - Rules are refused for two groups of one name, a required group with no labels, a label that excludes
   itself (under any of its names), a name with two replacements, or a cycle of replacements. They
   aren't refused for making a label unusable.

@@ -79,27 +79,57 @@ implies anything. In a tree of a million labels, an edit took about 8 µs and `u
 second. Depth costs more than size: on one chain of 10,000 implications, `unusable` took 6 seconds.
 
 ## What's proved
-These hold for all rules and inputs, for calls that return.
+These hold for all rules and inputs, for calls that return. They rely on the claims of Stet's own
+libraries, such as `graph.reachable`. `stet prove --list-claims` prints them as they're written.
+
+**Rules**
+- Rules are refused exactly when they have one of the mistakes in `BadRule`, and for one that they have.
 - The implications, groups and retired names in use are the ones that were declared.
+- `unusable` lists exactly the labels that, with their implications, include two rivals.
+
+**Sets**
 - A set from `check` or `apply` has all that its labels imply, no two rivals, a label from each
   required group, and no retired name.
 - Each label is chosen or follows from a choice, so it disappears with its last support. Its reason
   names exactly the other choices that imply it.
 - `check` keeps every choice, and refuses only choices whose set would break a group's rule.
+- Under the same rules, `check` accepts a set's `chosen()`, and gives the same labels and choices.
+
+**Edits**
+- `apply` accepts an edit exactly when it has none of these faults, and otherwise refuses it for the
+  first that it has. meaning.stet defines them.
+  1. A label is both added and removed.
+  2. The additions, with their implications, include two rivals.
+  3. A removed label would still be implied.
+  4. The additions bring in a rival of a label that a `:refuse` group holds after the removals, or the
+     set would be left with two rivals.
+  5. A required group would be left empty.
 - After an accepted edit, what was added is chosen and what was removed is gone. Nothing else becomes
   chosen, and every other choice stays unless it's reported as displaced.
-- A choice is displaced only for a rival that the edit brought in, and as the reported group's policy
-  allows.
-- `:still_implied` names at least one choice, and only ones that imply the label. It names them all,
-  apart from any that the same edit removes or could displace.
-- `unusable` lists exactly the labels that, with their implications, include two rivals.
-- None of the package's own lookups can panic.
+- The displaced choices are exactly those that the policies drop. Each is reported with a group whose
+  policy drops it, and the rival that the edit brought in, which it can't stand with.
+- If doing just what was asked leaves a valid set, the edit is accepted and displaces nothing.
+- No other group's policy lets a newcomer into a `:refuse` group that holds a label after the removals.
+- `renamed` has exactly the retired names that were passed in, each with what it means today.
+
+**Refusals**
+- `:still_implied` names a removed label, and exactly the choices that would remain and imply it. There's
+  at least one, and a choice that the same edit would displace isn't among them.
+- A conflict from `check`, `apply` or `unusable` names two different labels of its group, each with
+  exactly the choices behind it. For an edit, NOTES.md says which choices count, and if the additions
+  bring in just one of the two, that one is `second`.
+- `:missing` names a required group that would be empty, and exactly its labels.
+- `:added_and_removed` names a label that's both.
+
+None of the package's own lookups can panic.
 
 ## What's only tested
-- That `apply` accepts the edits that it should, and displaces all that it should, and that `:refuse`
-  wins over other policies.
-- Which refusal is given, what a conflict or a missing group reports, and which rules are a `BadRule`.
-- The `renamed` list, the order of results and the wording of messages.
-- That calls end.
+- The order of each list in a result, and that it has no repeats.
+- That the name in `:retired_in_cycle` is on the cycle. It's proved that its replacements never end.
+- The wording of messages, and reading rules from JSON.
+- That calls end, and are quick enough on 100,000 rules.
 
 The tests are examples, and a comparison with a plain model on 2,000 random sets of rules.
+
+Nothing is promised about which is reported of several faults of one kind, several mistakes in the
+rules, or several groups that displace one choice.
