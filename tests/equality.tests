@@ -1,0 +1,26 @@
+import labelsets { Rules }
+
+fn pets() -> Rules {
+  Rules.new([:implies("cat", "mammal"), :implies("dog", "mammal")])
+}
+
+test "sets are equal whatever order their labels were chosen in" {
+  rules = pets()
+  other = each("ui", "dog")
+  expect rules.check(["cat", other]) == rules.check([other, "cat"])
+}
+
+test "removing a choice and adding it back gives an equal set" {
+  rules = pets()
+  before = rules.check(["cat", "dog"])
+  without = rules.apply(before.chosen(), remove: ["cat"]).set
+  expect rules.apply(without.chosen(), add: ["cat"]).set == before
+}
+
+test "sets differ if a label or a reason does" {
+  rules = pets()
+  expect rules.check(["cat"]) != rules.check(["cat", "ui"])
+  expect rules.check(["cat", "ui"]) != rules.check(["cat"])
+  expect rules.check(["cat"]) != rules.check(["cat", "mammal"])
+  expect rules.check(["cat", "dog"]) != Rules.new([:implies("cat", "mammal")]).check(["cat", "dog"])
+}
