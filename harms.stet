@@ -89,3 +89,17 @@ pub proof fn saved_choices_load_again(rules: Rules, set: LabelSet) {
     if rules.check(saved) returns loaded { labels_follow_from_choices(rules, loaded) }
   }
 }
+
+// The same choices are never taken for different sets, however they're ordered, repeated or
+// spelled. Different choices are never taken for the same set.
+pub proof fn sets_are_equal_when_their_choices_are(
+  rules: Rules,
+  ours: List<Text>,
+  theirs: List<Text>,
+) {
+  claim if rules.check(ours) returns our_set and rules.check(theirs) returns their_set {
+    (our_set == their_set) == every label: Text {
+      rules.renames.is_named(ours, label) == rules.renames.is_named(theirs, label)
+    }
+  }
+}
