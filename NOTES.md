@@ -14,6 +14,8 @@
 - **Does the name `a/b` that `:excludes` makes count as a group's name?** Not for "two groups of one
   name", which only compares names that the user wrote. So a pair may be declared twice, or share its
   name with another group. All of them apply, but a report's `group` doesn't tell them apart.
+- **Does order count when two sets are compared?** No: `==` asks for the same labels with the same
+  choices behind them. To see a change of order too, compare `chosen()`.
 
 ## What must always hold
 1. An accepted set has everything that its labels imply.

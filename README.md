@@ -63,6 +63,7 @@ A group's policy applies when an edit adds or implies a rival of the label that 
 | `rules.current_name(name)` | The label that a name means today. |
 | `set.has(label)`, `set.labels()`, `set.chosen()` | What's in a set, by current names. |
 | `set.reasons` | A Map from each label to its `Reason`: `is_chosen`, and the chosen labels that it's `implied_by`. |
+| `set == other` | Whether two sets have the same labels for the same reasons, in any order. |
 
 `check` and `apply` fail with a `Refusal`, which you can print or match on. An edit is accepted or
 refused as a whole. If saved choices fail `check` after the rules change, `apply` can still mend them.
@@ -94,6 +95,7 @@ libraries, such as `graph.reachable`. `stet prove --list-claims` prints them as 
   names exactly the other choices that imply it.
 - `check` keeps every choice, and refuses only choices whose set would break a group's rule.
 - Under the same rules, `check` accepts a set's `chosen()`, and gives the same labels and choices.
+- Under the same rules, two sets from `check` are `==` exactly when they have the same choices.
 
 **Edits**
 - `apply` accepts an edit exactly when it has none of these faults, and otherwise refuses it for the

@@ -109,7 +109,7 @@ pub fn Rules.apply(self, chosen: [Text], add: [Text] = [], remove: [Text] = []) 
   contested.check(@groups, labels)
   @groups.check(labels)
   Outcome {
-    set: LabelSet { reasons: labels },
+    set: LabelSet { reasons: labels, choices: remaining },
     displaced: displaced.values(),
     renamed: @renames.retired_among(chosen + add + remove),
   }

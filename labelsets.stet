@@ -10,7 +10,9 @@ part declaring, editing, harms, meaning, proofs/editing, proofs/harms, unusable
 import ./rules/contests { Contest, Contests }
 import ./rules/groups { Group, GroupId, Groups }
 import ./rules/implications { Implications }
-import ./rules/reasons { Reasons, explain, explains, has_all_implied, is_chosen, is_implied_by }
+import ./rules/reasons {
+  Reasons, explain, explains, has_all_implied, has_supports_of, is_chosen, is_implied_by,
+}
 import ./rules/refusal
 import ./rules/renames { Renames }
 import ./rules/rule
@@ -35,9 +37,18 @@ pub type Rules { renames: Renames, implications: Implications, groups: Groups }
 pub type LabelSet {
   // Every label in the set, and why it's there. The chosen ones come first, oldest first.
   pub readonly reasons: Reasons,
+  choices: Set<Text>,
 }
+  claim every label: Text { @choices.has(label) == is_chosen(@reasons, label) }
 
-LabelSet is Equal
+// Two sets are equal if they have the same labels for the same reasons, in any order.
+LabelSet is Equal {
+  fn equals(self, other: Self) -> Bool {
+    @choices == other.choices
+      and has_supports_of(@reasons, other.reasons)
+      and has_supports_of(other.reasons, @reasons)
+  }
+}
 
 pub fn LabelSet.has(self, label: Str) -> Bool {
   claim result == (@reasons.get(label) is not none)
@@ -56,7 +67,7 @@ pub fn LabelSet.labels(self) -> List<Text> {
 pub fn LabelSet.chosen(self) -> List<Text> {
   claim every label: Text { result.has(label) == is_chosen(@reasons, label) }
 
-  @reasons.keys().filter(label => @reasons[label].is_chosen)
+  @choices.keys()
 }
 
 // Returns the label that a name means today, as a search for a retired name needs.
@@ -84,11 +95,12 @@ pub fn Rules.check(self, chosen: [Text]) -> LabelSet fails Refusal {
       and not @has_rivals(label => @follows_from(chosen, label))
   }
 
-  labels = explain(@implications, @renames.current_set(chosen))
+  choices = @renames.current_set(chosen)
+  labels = explain(@implications, choices)
   prove every label: Text { labels.has(label) == @follows_from(chosen, label) }
 
   @groups.check(labels)
-  LabelSet { reasons: labels }
+  LabelSet { reasons: labels, choices }
 }
 
 // What holds of every set that's accepted.

@@ -93,6 +93,20 @@ fn add_support(edit reasons: Reasons, source: Str, consequences: Set<Text>) {
   }
 }
 
+// Whether each choice that implies one of their labels is said to imply it among ours too.
+pub fn has_supports_of(ours: Reasons, theirs: Reasons) -> Bool {
+  claim result == every label: Text {
+    every source: Text {
+      if is_implied_by(theirs, label, source) { is_implied_by(ours, label, source) }
+    }
+  }
+
+  theirs.all((label, reason) => {
+    supports = if ours.get(label) is some(own) { Set.of(own.implied_by) } else { Set<Text>() }
+    reason.implied_by.all(source => supports.has(source))
+  })
+}
+
 spec fn all_have_reasons(reasons: Reasons) -> Bool {
   every _, reason in reasons { reason.is_chosen or reason.implied_by.size > 0 }
 }
