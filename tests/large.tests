@@ -21,3 +21,10 @@ test "one edit can displace very many choices" {
   outcome = rules.apply(numbered("a"), add: numbered("b"))
   expect outcome.set.labels() == numbered("b") and outcome.displaced.size == count
 }
+
+test "a label that many choices imply can lose to many rivals at once" {
+  supports = numbered("a").map(label => Rule.implies(label, "hub"))
+  pairs = numbered("b").map(label => Rule.excludes("hub", label, :cascade))
+  outcome = Rules.new(supports + pairs).apply(numbered("a"), add: numbered("b"))
+  expect outcome.set.labels() == numbered("b") and outcome.displaced.size == count
+}
