@@ -1,0 +1,46 @@
+// Combines lopsided implications with lopsided groups, at a size where a step that's quadratic runs
+// out of time. The labels are "hub", many that begin with "a", and their rivals, which begin with
+// "b".
+
+import labelsets { Policy, Rule, Rules }
+
+const count = 50_000
+
+type Links = into_hub | out_of_hub | chain_from_hub
+type Rivalry = pairs | hub_against_each | each_against_one | one_group
+
+fn numbered(prefix: Str) -> List<Text> { List.filled_by(count, n => "{prefix}{n}") }
+
+fn Links.rules(self) -> List<Rule> {
+  List.filled_by(count, n => match self {
+    :into_hub => Rule.implies("a{n}", "hub")
+    :out_of_hub => Rule.implies("hub", "a{n}")
+    :chain_from_hub => Rule.implies(if n == 0 { "hub" } else { "a{n - 1}" }, "a{n}")
+  })
+}
+
+fn Rivalry.rules(self, policy: Policy) -> List<Rule> {
+  match self {
+    :pairs => List.filled_by(count, n => Rule.excludes("a{n}", "b{n}", policy))
+    :hub_against_each => List.filled_by(count, n => Rule.excludes("hub", "b{n}", policy))
+    :each_against_one => List.filled_by(count, n => Rule.excludes("a{n}", "b0", policy))
+    :one_group => [Rule.at_most_one("all", numbered("b") + ["hub"], policy)]
+  }
+}
+
+test "an edit is quick on rules of any shape" {
+  (links, rivalry, policy) = (each(Links.all), each(Rivalry.all), each(Policy.all))
+  rules = Rules.new(links.rules() + rivalry.rules(policy))
+  chosen: List<Text> = if links == :into_hub { numbered("a") } else { ["hub"] }
+  add: List<Text> = if rivalry == :one_group { ["b0"] } else { numbered("b") }
+  expect rules.check(chosen).labels().size == count + 1
+
+  is_hub_contested = rivalry is :hub_against_each | :one_group
+  are_holders_chosen = is_hub_contested != (links == :into_hub)
+  if policy == :cascade or (policy == :displace and are_holders_chosen) {
+    outcome = rules.apply(chosen, add)
+    expect outcome.set.labels() == add and outcome.displaced.map(lost => lost.label) == chosen
+  } else {
+    expect rules.apply(chosen, add) fails :conflict(_)
+  }
+}
