@@ -73,10 +73,32 @@ pub fn Contests.displaced(self, groups: Groups) -> Map<Text, Displaced> {
   claim every label, lost in result { lost.label == label and @justify(groups, lost) }
   claim every label: Text { result.has(label) == @displace(groups, label) }
 
-  var displaced = Map<Text, Displaced>()
-  for contest in @all {
+  var displaced = Map<Text, Displaced>(), settled = Set<(Text, Policy)>()
+  for at, contest in @all {
+    invariant every holder: Text {
+      every policy: Policy {
+        every label: Text {
+          if settled.has((holder, policy)) and @loses(policy, holder, label) {
+            displaced.has(label)
+          }
+        }
+      }
+    }
+
+    invariant every seen in @all[..at] { settled.has((seen.holder, groups.all[seen.group].policy)) }
+
     group = groups.all[contest.group]
-    for label in losers(group.policy, contest.holder, @held[contest.holder]) {
+
+    // A holder may have many rivals, but one policy drops the same choices for all of them.
+    if not settled.add((contest.holder, group.policy)) { continue }
+
+    spec before = displaced
+    dropped = losers(group.policy, contest.holder, @held[contest.holder])
+    for done, label in dropped {
+      invariant every other: Text {
+        displaced.has(other) == (before.has(other) or dropped[..done].has(other))
+      }
+
       if not displaced.has(label) {
         displaced[label] = Displaced { label, by: contest.newcomer, group: group.name }
       }
@@ -170,11 +192,14 @@ pub spec fn Contests.displace(self, groups: Groups, label: Str) -> Bool {
 
 // Whether the contest's policy drops this choice.
 pub spec fn Contests.drop(self, groups: Groups, contest: Contest, label: Str) -> Bool {
-  contest.is_in(groups) and match groups.all[contest.group].policy {
+  contest.is_in(groups) and @loses(groups.all[contest.group].policy, contest.holder, label)
+}
+
+spec fn Contests.loses(self, policy: Policy, holder: Str, label: Str) -> Bool {
+  match policy {
     :refuse => false
-    :displace => label == contest.holder and is_chosen(@held, label)
-    :cascade => (label == contest.holder and is_chosen(@held, label))
-      or is_implied_by(@held, contest.holder, label)
+    :displace => label == holder and is_chosen(@held, label)
+    :cascade => (label == holder and is_chosen(@held, label)) or is_implied_by(@held, holder, label)
   }
 }
 
