@@ -28,3 +28,16 @@ test "a label that many choices imply can lose to many rivals at once" {
   outcome = Rules.new(supports + pairs).apply(numbered("a"), add: numbered("b"))
   expect outcome.set.labels() == numbered("b") and outcome.displaced.size == count
 }
+
+test "unusable is quick when many labels imply one that has many rivals" {
+  supports = numbered("a").map(label => Rule.implies(label, "hub"))
+  pairs = numbered("b").map(label => Rule.excludes("hub", label, :refuse))
+  rules = Rules.new(supports + pairs + [Rule.implies("a7", "b9")])
+  expect rules.unusable().map(found => found.label) == ["a7"]
+}
+
+test "unusable is quick on a long chain of implications" {
+  chain = List.filled_by(count, n => Rule.implies("a{n}", "a{n + 1}"))
+  rules = Rules.new(chain + [Rule.excludes("a1", "a{count}", :refuse)])
+  expect rules.unusable().map(found => found.label) == ["a0", "a1"]
+}
