@@ -44,3 +44,21 @@ test "an edit is quick on rules of any shape" {
     expect rules.apply(chosen, add) fails :conflict(_)
   }
 }
+
+test "unusable is quick on rules of any shape, but for a chain with a group at every level" {
+  (links, rivalry) = (each(Links.all), each(Rivalry.all))
+  if links == :chain_from_hub and rivalry is :pairs | :each_against_one { return }
+
+  declared = links.rules() + rivalry.rules(:refuse)
+  expect Rules.new(declared).unusable().is_empty()
+
+  spoiled: List<Text> = match (links, rivalry) {
+    (:into_hub, :pairs) => ["a0"]
+    (:into_hub, :each_against_one) => numbered("a")
+    (:into_hub, :hub_against_each | :one_group) => numbered("a") + ["hub"]
+    (:out_of_hub | :chain_from_hub, _) => ["hub"]
+  }
+
+  rules = Rules.new(declared + [Rule.implies("hub", "b0")])
+  expect rules.unusable().map(found => found.label) == spoiled
+}
