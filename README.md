@@ -75,9 +75,11 @@ refused as a whole. If saved choices fail `check` after the rules change, `apply
 | `:missing(group, options)` | A group that needs exactly one label would have none. |
 | `:added_and_removed(label)` | The edit contradicts itself. |
 
-A call follows each choice's implications separately, and `unusable` does so for every label that
-implies anything. In a tree of a million labels, an edit took about 8 µs and `unusable` about a
-second. Depth costs more than size: on one chain of 10,000 implications, `unusable` took 6 seconds.
+`check` and `apply` follow each choice's implications separately, and look at each group of the labels
+that they find. In a tree of a million labels, an edit took about 8 µs, or 3 ms if a label had 50,000
+rivals. `unusable` searches back from the labels of each group, and took under a second with the whole
+tree in groups. It's slow if a very deep chain has a grouped label at every level: 10,000 levels took
+3 seconds, and twice the depth takes four times as long.
 
 ## What's proved
 These hold for all rules and inputs, for calls that return. They rely on the claims of Stet's own
@@ -129,7 +131,7 @@ None of the package's own lookups can panic.
 - The order of each list in a result, and that it has no repeats.
 - That the name in `:retired_in_cycle` is on the cycle. It's proved that its replacements never end.
 - The wording of messages, and reading rules from JSON.
-- That calls end, and are quick enough on 100,000 rules.
+- That calls end, and are quick on 100,000 rules of a dozen shapes, apart from that slow case.
 
 The tests are examples, and a comparison with a plain model on 2,000 random sets of rules.
 

@@ -15,30 +15,152 @@ pub fn Rules.unusable(self) -> List<Unusable> {
     @is_conflict_among(found.conflict, choice => choice == found.label)
   }
 
-  var found = List<Unusable>()
-  sources = @implications.sources()
-  for label in sources {
-    if @own_conflict(label) is some(conflict) { found.push(Unusable { label, conflict }) }
+  // The search goes back from the labels of each group, so a label that reaches none costs nothing.
+  // A hub may be in very many groups, so one search from it serves them all.
+  backward = @implications.reversed()
+  var conflicts = Map<Text, Conflict>()
+  by_hub = @groups.by_hub()
+  for hub, ids in by_hub {
+    invariant @are_own_conflicts(conflicts)
+    invariant every other, searched in by_hub {
+      _rest.has(other) or every id in searched { @has_all_of_group(conflicts, id) }
+    }
+
+    spec before = conflicts
+    to_hub = backward.consequences(hub)
+    for at, id in ids {
+      invariant @are_own_conflicts(conflicts)
+      invariant every label, _ in before { conflicts.has(label) }
+      invariant every searched in ids[..at] { @has_all_of_group(conflicts, searched) }
+
+      @add_own_conflicts(edit conflicts, id, backward, hub, to_hub)
+    }
   }
 
+  prove every label: Text { conflicts.has(label) == @leads_to_rivals(label) }
+
+  sources = @implications.sources()
   prove every label: Text {
     if @leads_to_rivals(label) { sources.has(label) }
   } by {
     implications.only_sources_lead_on(@implications, label)
   }
 
-  found
+  sources.filter_map(label => Unusable { label, conflict: try conflicts.get(label) })
 }
 
-fn Rules.own_conflict(self, label: Str) -> Conflict? {
-  claim (result is not none) == @leads_to_rivals(label)
-  claim if result is some(conflict) { @is_conflict_among(conflict, choice => choice == label) }
+// Gives a conflict to each label that leads to two of this group's, unless it has one already.
+// `to_hub` has the labels that lead to the hub, which is one of the group's.
+fn Rules.add_own_conflicts(
+  self,
+  edit conflicts: Map<Text, Conflict>,
+  id: GroupId,
+  backward: Implications,
+  hub: Str,
+  to_hub: Set<Text>,
+) {
+  proved require @groups.has(id, hub) and backward.is_reverse_of(@implications)
+  proved require every label: Text { to_hub.has(label) == @implications.leads_to(label, hub) }
+  proved require @are_own_conflicts(conflicts)
+  claim @are_own_conflicts(conflicts) and @has_all_of_group(conflicts, id)
+  claim every label, _ in old conflicts { conflicts.has(label) }
 
-  _ = @groups.holders(explain(@implications, Set<Text>.of([label]))) catch conflict {
-    return conflict
+  group = @groups.all[id]
+  members = group.labels.keys()
+  var first_reached = Map<Text, Text>()
+  for at, member in members {
+    invariant @are_own_conflicts(conflicts)
+    invariant every label, _ in old conflicts { conflicts.has(label) }
+    invariant every label, reached in first_reached {
+      @groups.has(id, reached) and @implications.leads_to(label, reached)
+    }
+
+    invariant every earlier in members[..at] {
+      every label: Text {
+        if earlier != hub and @implications.leads_to(label, earlier) {
+          conflicts.has(label) or (not to_hub.has(label) and first_reached.get(label) == earlier)
+        }
+      }
+    }
+
+    if member == hub { continue }
+
+    spec known = conflicts
+    spec reached_before = first_reached
+    to_member = backward.consequences(member)
+    for label in to_member {
+      invariant @are_own_conflicts(conflicts)
+      invariant every other, _ in known { conflicts.has(other) }
+      invariant every other, reached in reached_before { first_reached.get(other) == reached }
+      invariant every other, reached in first_reached {
+        @groups.has(id, reached) and @implications.leads_to(other, reached)
+      }
+
+      invariant every other in to_member {
+        _rest.has(other)
+          or conflicts.has(other)
+          or (not to_hub.has(other) and first_reached.get(other) == member)
+      }
+
+      rival = if to_hub.has(label) { hub } else { first_reached.get_or_insert(label, member) }
+      if rival != member and not conflicts.has(label) {
+        conflicts[label] = @own_conflict(label, id, rival, member)
+      }
+    }
+  }
+}
+
+// If the choice is one of the two rivals, it comes first.
+fn Rules.own_conflict(self, choice: Str, id: GroupId, a: Str, b: Str) -> Conflict {
+  proved require a != b and @groups.has(id, a) and @groups.has(id, b)
+  proved require @implications.leads_to(choice, a) and @implications.leads_to(choice, b)
+  claim @is_own_conflict(choice, result)
+
+  (first, second) = if b == choice { (b, a) } else { (a, b) }
+  Conflict {
+    group: @groups.all[id].name,
+    first: rival_due_to(choice, first),
+    second: rival_due_to(choice, second),
+  }
+}
+
+fn rival_due_to(choice: Str, label: Str) -> Rival {
+  reason = if label == choice {
+    Reason { is_chosen: true }
+  } else {
+    Reason { implied_by: [choice] }
   }
 
-  none
+  Rival { label, reason }
+}
+
+spec fn Rules.is_own_conflict(self, label: Str, conflict: Conflict) -> Bool {
+  opaque
+  @leads_to_rivals(label) and @is_conflict_among(conflict, choice => choice == label)
+}
+
+spec fn Rules.are_own_conflicts(self, conflicts: Map<Text, Conflict>) -> Bool {
+  every label, conflict in conflicts { @is_own_conflict(label, conflict) }
+}
+
+// Whether each label that leads to two of this group's has a conflict.
+spec fn Rules.has_all_of_group(self, conflicts: Map<Text, Conflict>, id: GroupId) -> Bool {
+  every label: Text {
+    if @leads_to_rivals_in(id, label) { conflicts.has(label) }
+  }
+}
+
+spec fn Rules.leads_to_rivals_in(self, id: GroupId, label: Str) -> Bool {
+  opaque
+  any a: Text {
+    any b: Text {
+      a != b
+        and @groups.has(id, a)
+        and @groups.has(id, b)
+        and @implications.leads_to(label, a)
+        and @implications.leads_to(label, b)
+    }
+  }
 }
 
 spec fn Rules.leads_to_rivals(self, label: Str) -> Bool {

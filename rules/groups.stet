@@ -57,6 +57,30 @@ pub fn Groups.of(self, label: Str) -> [GroupId] {
   if @by_label.get(label) is some(ids) { ids } else { [] }
 }
 
+// Lists each group that has any labels under its hub, which is the one that's in the most groups.
+pub fn Groups.by_hub(self) -> Map<Text, List<GroupId>> {
+  claim every hub, ids in result {
+    every id in ids { @has(id, hub) }
+  }
+
+  claim every id: GroupId {
+    every label: Text {
+      if @has(id, label) {
+        any _, ids in result { ids.has(id) }
+      }
+    }
+  }
+
+  var by_hub = Map<Text, List<GroupId>>()
+  for id, group in @all {
+    labels = group.labels.keys()
+    hub = labels.max_by(label => @of(label).size) else continue
+    by_hub.get_or_insert(hub, []).push(id)
+  }
+
+  by_hub
+}
+
 // Returns the one label that each group has among these, for the groups that have any.
 pub fn Groups.holders(self, labels: Reasons) -> Map<GroupId, Text> fails Conflict {
   claim succeeds == @has_no_rivals(labels)

@@ -50,6 +50,51 @@ pub fn Implications.consequences(self, start: Str) -> Set<Text> {
   found
 }
 
+// Returns these implications turned around, so that a label's consequences are all that lead to it.
+pub fn Implications.reversed(self) -> Implications {
+  claim result.is_reverse_of(self)
+
+  var backward = Implications.new()
+  for label, all_implied in @direct {
+    invariant every from: Text {
+      every to: Text {
+        backward.has(to, from) == (@has(from, to) and not _rest.has(from))
+      }
+    }
+
+    spec before = backward
+    for at, implied in all_implied {
+      invariant every from: Text {
+        every to: Text {
+          backward.has(to, from)
+            == (before.has(to, from) or (from == label and all_implied[..at].has(to)))
+        }
+      }
+
+      backward.add(implied, label)
+    }
+  }
+
+  prove every from: Text {
+    every to: Text { backward.has(to, from) == @has(from, to) }
+  }
+
+  prove every from: Text {
+    every to: Text { backward.leads_to(to, from) == @leads_to(from, to) }
+  } by {
+    chain_runs_back(self, backward, from, to)
+    chain_runs_back(backward, self, to, from)
+  }
+
+  backward
+}
+
+pub spec fn Implications.is_reverse_of(self, forward: Implications) -> Bool {
+  every from: Text {
+    every to: Text { @leads_to(to, from) == forward.leads_to(from, to) }
+  }
+}
+
 // Whether one rule says that `from` implies `to`.
 pub spec fn Implications.has(self, from: Str, to: Str) -> Bool {
   @direct.get(from) is some(implied) and implied.has(to)
@@ -87,6 +132,24 @@ proof fn chain_is_forced(implications: Implications, start: Str, labels: [Text])
 
   if labels.size > 0 {
     chain_is_forced(implications, start, labels[..labels.size - 1])
+  }
+}
+
+// What's left out of a set that's closed one way makes a set that's closed the other way.
+proof fn chain_runs_back(forward: Implications, backward: Implications, from: Text, to: Text) {
+  require every a: Text {
+    every b: Text { backward.has(b, a) == forward.has(a, b) }
+  }
+
+  claim if forward.leads_to(from, to) { backward.leads_to(to, from) }
+
+  spec all = SpecSet.of(backward.direct.keys()).with_key(from)
+  prove every labels: SpecSet<Text> {
+    if forward.leads_to(from, to) and backward.is_closed(labels) and labels.has(to) {
+      labels.has(from)
+    }
+  } by {
+    prove forward.is_closed(all.difference(labels))
   }
 }
 
