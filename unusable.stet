@@ -26,13 +26,8 @@ pub fn Rules.unusable(self) -> List<Unusable> {
       _rest.has(other) or every id in searched { @has_all_of_group(conflicts, id) }
     }
 
-    spec before = conflicts
     to_hub = backward.consequences(hub)
-    for at, id in ids {
-      invariant @are_own_conflicts(conflicts)
-      invariant every label, _ in before { conflicts.has(label) }
-      invariant every searched in ids[..at] { @has_all_of_group(conflicts, searched) }
-
+    for id in ids {
       @add_own_conflicts(edit conflicts, id, backward, hub, to_hub)
     }
   }

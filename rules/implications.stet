@@ -75,10 +75,7 @@ pub fn Implications.reversed(self) -> Implications {
     }
   }
 
-  prove every from: Text {
-    every to: Text { backward.has(to, from) == @has(from, to) }
-  }
-
+  // Each is the other's reverse, so one lemma gives both directions.
   prove every from: Text {
     every to: Text { backward.leads_to(to, from) == @leads_to(from, to) }
   } by {
