@@ -24,3 +24,8 @@ test "sets differ if a label or a reason does" {
   expect rules.check(["cat"]) != rules.check(["cat", "mammal"])
   expect rules.check(["cat", "dog"]) != Rules.new([:implies("cat", "mammal")]).check(["cat", "dog"])
 }
+
+test "the same choices make different sets if other rules give them other labels" {
+  (with_mammal, without) = (pets().check(["cat"]), Rules.new([]).check(["cat"]))
+  expect with_mammal != without and without != with_mammal
+}

@@ -1,6 +1,6 @@
 // Which fault an edit is refused for, and which choices the refusal names.
 
-import labelsets { Policy, Rules }
+import labelsets { BadRule, Policy, Rules }
 
 fn refusal_of(rules: Rules, chosen: [Text], add: [Text], remove: [Text] = []) -> Text {
   _ = rules.apply(chosen, add, remove) catch refusal { return "{refusal}" }
@@ -68,4 +68,12 @@ test "rivals that arrive together are blamed on the additions alone, even if the
 test "rivals that were saved together are refused under every policy, and not displaced" {
   expect refusal_of(incidents(each(Policy.all)), ["low", "breach"], add: ["ui"])
     == "low (chosen) and high (implied by breach) exclude each other in priority"
+}
+
+test "each mistake in the rules has its own message" {
+  expect "{BadRule.duplicate_group("size")}" == "two groups are named size"
+  expect "{BadRule.no_options("size")}" == "size needs exactly one label, but lists none"
+  expect "{BadRule.excludes_itself("a")}" == "a can't exclude itself"
+  expect "{BadRule.retired_twice("a")}" == "a has two different replacements"
+  expect "{BadRule.retired_in_cycle("a")}" == "the replacements of a lead back to it"
 }
