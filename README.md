@@ -97,7 +97,7 @@ libraries, such as `graph.reachable`. `stet prove --list-claims` prints them as 
   names exactly the other choices that imply it.
 - `check` keeps every choice, and refuses only choices whose set would break a group's rule.
 - Under the same rules, `check` accepts a set's `chosen()`, and gives the same labels and choices.
-- Under the same rules, two sets from `check` are `==` exactly when they have the same choices.
+- Two sets are `==` exactly when they have the same choices, and those imply the same labels.
 
 **Edits**
 - `apply` accepts an edit exactly when it has none of these faults, and otherwise refuses it for the

@@ -44,6 +44,12 @@ pub type LabelSet {
 // Two sets are equal if they have the same labels for the same reasons, in any order.
 LabelSet is Equal {
   fn equals(self, other: Self) -> Bool {
+    claim result == every label: Text {
+      is_chosen(@reasons, label) == is_chosen(other.reasons, label) and every source: Text {
+        is_implied_by(@reasons, label, source) == is_implied_by(other.reasons, label, source)
+      }
+    }
+
     @choices == other.choices
       and has_supports_of(@reasons, other.reasons)
       and has_supports_of(other.reasons, @reasons)
