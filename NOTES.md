@@ -10,10 +10,14 @@
 - **Does a label have to be declared?** No. One that no rule mentions is accepted, so a typo is too.
 - **Is a label unusable if it only rules out every option of a required group?** It isn't reported.
   "Its own implications" is read as two rivals among the label and what it implies. Any set that has
-  such a label is still refused.
+  such a label is still refused. Say that `draft` implies `private`, which excludes both `web` and
+  `print`, and one of those two is required. No set can have `draft`, yet `unusable` is empty. Finding
+  every such label takes a search that can be exponential, though this simple kind could be added.
 - **Does the name `a/b` that `:excludes` makes count as a group's name?** Not for "two groups of one
   name", which only compares names that the user wrote. So a pair may be declared twice, or share its
   name with another group. All of them apply, but a report's `group` doesn't tell them apart.
+- **May a name have two replacements that end at one label?** No. With `a` retired to `b` and `b` to
+  `c`, also retiring `a` to `c` is refused, though it would mean the same.
 - **Does order count when two sets are compared?** No: `==` asks for the same labels with the same
   choices behind them. To see a change of order too, compare `chosen()`.
 

@@ -59,7 +59,7 @@ A group's policy applies when an edit adds or implies a rival of the label that 
 | `Rules.new(declared)` | Rules to use on any number of sets. It fails with a `BadRule`, such as a cycle of retired names. |
 | `rules.check(chosen)` | The `LabelSet` that these choices make. It displaces nothing. |
 | `rules.apply(chosen, add: […], remove: […])` | An `Outcome`: the new `set`, the choices that were `displaced`, and the names that were `renamed`. |
-| `rules.unusable()` | Each label that implies its own rival, or two rivals, with the `conflict`. |
+| `rules.unusable()` | Each label that implies its own rival, or two rivals, with the `conflict`. It doesn't consider required groups, so a label that it leaves out may still fit no set. |
 | `rules.current_name(name)` | The label that a name means today. |
 | `set.has(label)`, `set.labels()`, `set.chosen()` | What's in a set, by current names. |
 | `set.reasons` | A Map from each label to its `Reason`: `is_chosen`, and the chosen labels that it's `implied_by`. |
@@ -76,10 +76,14 @@ refused as a whole. If saved choices fail `check` after the rules change, `apply
 | `:added_and_removed(label)` | The edit contradicts itself. |
 
 `check` and `apply` follow each choice's implications separately, and look at each group of the labels
-that they find. In a tree of a million labels, an edit took about 8 µs, or 3 ms if a label had 50,000
-rivals. `unusable` searches back from the labels of each group, and took under a second with the whole
-tree in groups. It's slow if a very deep chain has a grouped label at every level: 10,000 levels took
-3 seconds, and twice the depth takes four times as long.
+that they find. In a tree of a million labels, an edit took about 8 µs. A label with 5,000 rivals
+made it 70 µs.
+
+`unusable` searches back from the labels of each group, and took under a second with that whole tree
+in groups. It's slow if the same long search has to be made for many groups:
+- A chain of 10,000 implications with a group at every level took 3 seconds. Twice the depth takes
+  four times as long.
+- Two labels that share 1,000 groups, and that 50,000 others imply, took 2 seconds.
 
 ## What's proved
 These hold for all rules and inputs, for calls that return. They rely on the claims of Stet's own
@@ -131,9 +135,9 @@ None of the package's own lookups can panic.
 - The order of each list in a result, and that it has no repeats.
 - That the name in `:retired_in_cycle` is on the cycle. It's proved that its replacements never end.
 - The wording of messages, and reading rules from JSON.
-- That calls end, and are quick on 100,000 rules of a dozen shapes, apart from that slow case.
+- That calls end, and are quick on 100,000 rules of a dozen shapes, apart from the slow cases above.
 
 The tests are examples, and a comparison with a plain model on 2,000 random sets of rules.
 
 Nothing is promised about which is reported of several faults of one kind, several mistakes in the
-rules, or several groups that displace one choice.
+rules, several conflicts of one unusable label, or several groups that displace one choice.
