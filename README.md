@@ -59,7 +59,7 @@ A group's policy applies when an edit adds or implies a rival of the label that 
 | `Rules.new(declared)` | Rules to use on any number of sets. It fails with a `BadRule`, such as a cycle of retired names. |
 | `rules.check(chosen)` | The `LabelSet` that these choices make. It displaces nothing. |
 | `rules.apply(chosen, add: […], remove: […])` | An `Outcome`: the new `set`, the choices that were `displaced`, and the names that were `renamed`. |
-| `rules.unusable()` | Each label that implies its own rival, or two rivals, with the `conflict`. It doesn't consider required groups, so a label that it leaves out may still fit no set. |
+| `rules.unusable()` | Each label that implies its own rival, or two rivals, with the `conflict`. It misses one that only rules out every option of a required group. |
 | `rules.current_name(name)` | The label that a name means today. |
 | `set.has(label)`, `set.labels()`, `set.chosen()` | What's in a set, by current names. |
 | `set.reasons` | A Map from each label to its `Reason`: `is_chosen`, and the chosen labels that it's `implied_by`. |
