@@ -1,4 +1,4 @@
-import labelsets { Conflict, Policy, Reason, Rival, Rules, Unusable }
+import labelsets { Conflict, Policy, Reason, Rival, Rule, Rules, Unusable }
 
 test "a label that implies its own rival is unusable, and the rival isn't" {
   rules = Rules.new([:implies("a", "b"), :excludes("a", "b", each(Policy.all))])
@@ -39,4 +39,20 @@ test "merging two labels can make the survivor unusable" {
 test "a label isn't unusable just because it leaves a required group empty" {
   rules = Rules.new([:implies("a", "b"), :exactly_one("size", ["S", "M"], :refuse)])
   expect rules.unusable().is_empty()
+}
+
+fn private_drafts(options: [Text], policy: Policy) -> List<Rule> {
+  [
+    :exactly_one("channel", options, policy),
+    :implies("draft", "private"),
+    :excludes("private", "web", policy),
+    :excludes("private", "print", policy),
+  ]
+}
+
+test "a label that rules out every option of a required group is unusable" {
+  rules = Rules.new(private_drafts(["web", "print"], each(Policy.all)))
+  expect rules.check(["draft"]) fails :missing("channel", _)
+  expect rules.check(["draft", each("web", "print")]) fails :conflict(_)
+  expect rules.unusable().map(found => found.label).sorted() == ["draft", "private"]
 }
