@@ -8,7 +8,8 @@ pub data Unusable { label: Text, conflict: Conflict }
 // Finds the labels that imply one of their own rivals, or two labels that exclude each other.
 pub fn Rules.unusable(self) -> List<Unusable> {
   claim every label: Text {
-    result.any(found => found.label == label) == @leads_to_rivals(label)
+    result.any(found => found.label == label)
+      == (@leads_to_rivals(label) or any id: GroupId { @rules_out(label, id) })
   }
 
   claim every found in result {
@@ -166,4 +167,19 @@ spec fn Rules.leads_to_rivals(self, label: Str) -> Bool {
         and @groups.are_rivals(a, b)
     }
   }
+}
+
+// Whether the two labels, with all that they imply, include two rivals.
+spec fn Rules.clash(self, one: Str, other: Str) -> Bool {
+  @has_rivals(label => @implications.leads_to(one, label) or @implications.leads_to(other, label))
+}
+
+// Whether a label clashes with every option of a required group, though it doesn't clash by itself,
+// and nor do all of the options.
+spec fn Rules.rules_out(self, label: Str, id: GroupId) -> Bool {
+  id < @groups.all.size
+    and @groups.all[id].is_required
+    and not @leads_to_rivals(label)
+    and (any option in @groups.all[id].labels { not @leads_to_rivals(option) })
+    and every option in @groups.all[id].labels { @clash(label, option) }
 }

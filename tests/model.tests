@@ -87,8 +87,22 @@ fn Model.displacements(self, choice: Text, incoming: [Text]) -> List<Displaced> 
   })
 }
 
+fn Model.clash(self, labels: [Text]) -> Bool {
+  all = @closure(labels)
+  not @clashes(all, all).is_empty()
+}
+
+// Returns the required groups whose options all clash with this label, but not all by themselves.
+fn Model.ruled_out_by(self, label: Text) -> List<Group> {
+  @groups().filter(group => {
+    group.is_required
+      and group.labels.all(option => @clash([label, option]))
+      and not group.labels.all(option => @clash([option]))
+  })
+}
+
 fn Model.unusable(self) -> List<Text> {
-  @all_current(names).filter(label => not @clashes(@closure([label]), @closure([label])).is_empty())
+  @all_current(names).filter(label => @clash([label]) or not @ruled_out_by(label).is_empty())
 }
 
 // Covers the mistakes that `any_rule` can make. Cycles are found first, since `current` would loop.
