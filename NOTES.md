@@ -8,11 +8,6 @@
 - **Can a label that's both chosen and implied be removed?** No: it's "still implied", so the removal
   is refused, and the label stays chosen.
 - **Does a label have to be declared?** No. One that no rule mentions is accepted, so a typo is too.
-- **Is a label unusable if it only rules out every option of a required group?** It isn't reported.
-  "Its own implications" is read as two rivals among the label and what it implies. Any set that has
-  such a label is still refused. Say that `draft` implies `private`, which excludes both `web` and
-  `print`, and one of those two is required. No set can have `draft`, yet `unusable` is empty. Finding
-  every such label takes a search that can be exponential, though this simple kind could be added.
 - **Does the name `a/b` that `:excludes` makes count as a group's name?** Not for "two groups of one
   name", which only compares names that the user wrote. So a pair may be declared twice, or share its
   name with another group. All of them apply, but a report's `group` doesn't tell them apart.
@@ -30,7 +25,11 @@
 5. A label that I chose stays until I remove it, or add something that can't stand with it and the
    group's policy lets it go. I'm told when that happens.
 6. A retired name is never in a set. It means its replacement wherever I use it.
-7. A label is reported as unusable exactly when it and its implications include two rivals.
+7. A label that some accepted set has is never reported as unusable.
+8. Labels *clash* if they, with all that they imply, include two rivals. A label is reported as
+   unusable exactly when it clashes by itself, or with every option of a required group whose options
+   don't all clash by themselves. It's reported once, by its current name, and what its entry says is
+   true.
 
 ## Other rules
 - Adding a label that's only implied makes it chosen, so it outlives its supports.

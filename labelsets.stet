@@ -5,7 +5,7 @@ pub module
 
 must only panic explicitly
 
-part declaring, editing, harms, meaning, proofs/editing, proofs/harms, unusable
+part declaring, editing, harms, meaning, proofs/editing, proofs/harms, required, unusable
 
 import ./rules/contests { Contest, Contests }
 import ./rules/groups { Group, GroupId, Groups }

@@ -1,24 +1,49 @@
-// Finds the labels that their own implications rule out.
+// Finds the labels that their own implications make unusable.
 
 part of labelsets
 
-// A label that no set can have, and a conflict that choosing it would cause.
-pub data Unusable { label: Text, conflict: Conflict }
+// A label that no set can have, and why.
+pub data Unusable { label: Text, cause: Cause }
 
-// Finds the labels that imply one of their own rivals, or two labels that exclude each other.
+pub type Cause =
+  // The label and its implications include two rivals.
+  | conflict(Conflict)
+  // The label would be in a conflict with whichever option of this required group was chosen.
+  | rules_out(group: Text)
+
+Unusable is Shown {
+  fn text(self) -> Text {
+    match @cause {
+      :conflict(conflict) => "{@label} is unusable: {conflict}"
+      :rules_out(group) => "{@label} is unusable: it rules out every option of {group}"
+    }
+  }
+}
+
+// Lists the labels that clash by themselves, and then those that rule out every option of a
+// required group. Each required group is judged on its own.
 pub fn Rules.unusable(self) -> List<Unusable> {
   claim every label: Text {
     result.any(found => found.label == label)
       == (@leads_to_rivals(label) or any id: GroupId { @rules_out(label, id) })
   }
 
-  claim every found in result {
-    @is_conflict_among(found.conflict, choice => choice == found.label)
-  }
+  claim every found in result { @is_true(found) }
+
+  backward = @implications.reversed()
+  conflicts = @own_conflicts(backward)
+  @in_declared_order(conflicts)
+    + @groups_ruled_out(backward, conflicts)
+      .map((label, group) => Unusable { label, cause: :rules_out(group) })
+}
+
+// Finds the labels that imply one of their own rivals, or two labels that exclude each other.
+fn Rules.own_conflicts(self, backward: Implications) -> Map<Text, Conflict> {
+  proved require backward.is_reverse_of(@implications)
+  claim @are_all_own_conflicts(result)
 
   // The search goes back from the labels of each group, so a label that reaches none costs nothing.
   // A hub may be in very many groups, so one search from it serves them all.
-  backward = @implications.reversed()
   var conflicts = Map<Text, Conflict>()
   by_hub = @groups.by_hub()
   for hub, ids in by_hub {
@@ -35,6 +60,17 @@ pub fn Rules.unusable(self) -> List<Unusable> {
 
   prove every label: Text { conflicts.has(label) == @leads_to_rivals(label) }
 
+  conflicts
+}
+
+fn Rules.in_declared_order(self, conflicts: Map<Text, Conflict>) -> List<Unusable> {
+  proved require @are_all_own_conflicts(conflicts)
+  claim every label: Text {
+    result.any(found => found.label == label) == conflicts.has(label)
+  }
+
+  claim every found in result { @is_true(found) }
+
   sources = @implications.sources()
   prove every label: Text {
     if @leads_to_rivals(label) { sources.has(label) }
@@ -42,7 +78,7 @@ pub fn Rules.unusable(self) -> List<Unusable> {
     implications.only_sources_lead_on(@implications, label)
   }
 
-  sources.filter_map(label => Unusable { label, conflict: try conflicts.get(label) })
+  sources.filter_map(label => Unusable { label, cause: :conflict(try conflicts.get(label)) })
 }
 
 // Gives a conflict to each label that leads to two of this group's, unless it has one already.
@@ -130,6 +166,15 @@ fn rival_due_to(choice: Str, label: Str) -> Rival {
   Rival { label, reason }
 }
 
+spec fn Rules.is_true(self, found: Unusable) -> Bool {
+  match found.cause {
+    :conflict(conflict) => @is_conflict_among(conflict, choice => choice == found.label)
+    :rules_out(name) => any id, group in @groups.all {
+      group.name == name and @rules_out(found.label, id)
+    }
+  }
+}
+
 spec fn Rules.is_own_conflict(self, label: Str, conflict: Conflict) -> Bool {
   opaque
   @leads_to_rivals(label) and @is_conflict_among(conflict, choice => choice == label)
@@ -137,6 +182,11 @@ spec fn Rules.is_own_conflict(self, label: Str, conflict: Conflict) -> Bool {
 
 spec fn Rules.are_own_conflicts(self, conflicts: Map<Text, Conflict>) -> Bool {
   every label, conflict in conflicts { @is_own_conflict(label, conflict) }
+}
+
+spec fn Rules.are_all_own_conflicts(self, conflicts: Map<Text, Conflict>) -> Bool {
+  @are_own_conflicts(conflicts)
+    and every label: Text { conflicts.has(label) == @leads_to_rivals(label) }
 }
 
 // Whether each label that leads to two of this group's has a conflict.

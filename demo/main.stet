@@ -43,5 +43,5 @@ fn main() {
   submit(rules, edit saved, remove: ["outage"])
   submit(rules, edit saved, add: ["feature", "low"])
 
-  for found in rules.unusable() { Console.print("{found.label} is unusable: {found.conflict}") }
+  for found in rules.unusable() { Console.print("{found}") }
 }

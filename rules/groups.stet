@@ -13,7 +13,7 @@ pub type GroupId = Size
 pub type Groups {
   pub readonly all: List<Group>,
   by_label: Map<Text, List<GroupId>>,
-  required: List<GroupId>,
+  pub readonly required: List<GroupId>,
 }
   claim every label: Text {
     every id: GroupId {
@@ -55,6 +55,13 @@ pub fn Groups.of(self, label: Str) -> [GroupId] {
   claim every id: GroupId { result.has(id) == @has(id, label) }
 
   if @by_label.get(label) is some(ids) { ids } else { [] }
+}
+
+// Returns the rivals of any of these labels.
+pub fn Groups.rivals(self, labels: Set<Text>) -> List<Text> {
+  labels.keys().flat_map(label => {
+    @of(label).flat_map(id => @all[id].labels.keys().filter(other => other != label))
+  })
 }
 
 // Lists each group that has any labels under its hub, which is the one that's in the most groups.

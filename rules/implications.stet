@@ -50,6 +50,11 @@ pub fn Implications.consequences(self, start: Str) -> Set<Text> {
   found
 }
 
+// Returns these labels and all that they imply, in one search.
+pub fn Implications.all_consequences(self, starts: [Text]) -> Set<Text> {
+  graph.reachable<Text>(starts, label => @direct.get(label) else [])
+}
+
 // Returns these implications turned around, so that a label's consequences are all that lead to it.
 pub fn Implications.reversed(self) -> Implications {
   claim result.is_reverse_of(self)

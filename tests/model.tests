@@ -2,7 +2,7 @@
 // model shares only the types of the rules and the reports with the package.
 
 import labelsets {
-  Conflict, Displaced, LabelSet, Policy, Reason, Refusal, Renamed, Rival, Rule, Rules,
+  Conflict, Displaced, LabelSet, Policy, Reason, Refusal, Renamed, Rival, Rule, Rules, Unusable,
 }
 import random
 
@@ -103,6 +103,23 @@ fn Model.ruled_out_by(self, label: Text) -> List<Group> {
 
 fn Model.unusable(self) -> List<Text> {
   @all_current(names).filter(label => @clash([label]) or not @ruled_out_by(label).is_empty())
+}
+
+fn Model.expect_unusable(self, listed: [Unusable]) {
+  labels = listed.map(found => found.label)
+  expect labels.sorted() == @unusable().sorted()
+
+  sources = @declared.filter_map(rule => if rule is :implies(from, _) { some(from) } else { none })
+  clashing = @all_current(sources).filter(label => @clash([label]))
+  expect labels.first_items(clashing.size) == clashing
+
+  for found in listed {
+    expect match found.cause {
+      :conflict(conflict) => @conflicts(@groups(), [found.label], [found.label]).has(conflict)
+      :rules_out(name) => not clashing.has(found.label)
+        and @ruled_out_by(found.label).any(group => group.name == name)
+    }
+  }
 }
 
 // Covers the mistakes that `any_rule` can make. Cycles are found first, since `current` would loop.
@@ -271,10 +288,7 @@ test "checks, edits and unusable labels all agree with the model" {
     }
 
     expect not model.has_bad_rule()
-    expect rules.unusable().map(found => found.label).sorted() == model.unusable().sorted()
-    for found in rules.unusable() {
-      expect model.conflicts(model.groups(), [found.label], [found.label]).has(found.conflict)
-    }
+    model.expect_unusable(rules.unusable())
 
     // These needn't make a valid set, as if they'd been saved under other rules.
     var chosen = some_names(edit rng, 0, 3)
