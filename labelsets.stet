@@ -15,6 +15,7 @@ import ./rules/reasons {
 }
 import ./rules/refusal
 import ./rules/renames { Renames }
+import ./rules/rivalries { Rivalries }
 import ./rules/rule
 
 pub type Rule = rule.Rule

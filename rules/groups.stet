@@ -57,11 +57,18 @@ pub fn Groups.of(self, label: Str) -> [GroupId] {
   if @by_label.get(label) is some(ids) { ids } else { [] }
 }
 
-// Returns the rivals of any of these labels.
-pub fn Groups.rivals(self, labels: Set<Text>) -> List<Text> {
-  labels.keys().flat_map(label => {
-    @of(label).flat_map(id => @all[id].labels.keys().filter(other => other != label))
-  })
+// Returns the rivals that these labels have in every group but one.
+pub fn Groups.rivals_outside(self, skipped: GroupId, labels: [Text]) -> List<Text> {
+  var rivals = List<Text>()
+  for label in labels {
+    for id in @of(label) {
+      if id != skipped {
+        rivals.append(@all[id].labels.keys().filter(other => other != label))
+      }
+    }
+  }
+
+  rivals
 }
 
 // Lists each group that has any labels under its hub, which is the one that's in the most groups.

@@ -1,6 +1,6 @@
 // Sizes at which a recursion would run out of stack, or a quadratic step out of time.
 
-import labelsets { Rule, Rules }
+import labelsets { Rule, Rules, Unusable }
 
 const count = 100_000
 
@@ -40,4 +40,54 @@ test "unusable is quick on a long chain of implications" {
   chain = List.filled_by(count, n => Rule.implies("a{n}", "a{n + 1}"))
   rules = Rules.new(chain + [Rule.excludes("a1", "a{count}", :refuse)])
   expect rules.unusable().map(found => found.label) == ["a0", "a1"]
+}
+
+// Each label implies its parent, which has ten children. The root is "a0".
+fn tree() -> List<Rule> {
+  List.filled_by(count, n => Rule.implies("a{n + 1}", "a{n / 10}"))
+}
+
+test "unusable is quick on a tree with twenty required groups of ten options" {
+  var declared = tree()
+  for group in 0..20 {
+    options: List<Text> = List.filled_by(10, n => "option{group}.{n}")
+    declared.push(:exactly_one("group{group}", options, :refuse))
+
+    // The whole tree excludes nine of the options, and one leaf excludes the tenth.
+    for option in options[..9] { declared.push(:excludes("a0", option, :refuse)) }
+    declared.push(:excludes("a{count - group}", options[9], :refuse))
+  }
+
+  listed = Rules.new(declared).unusable()
+  expect listed.size == 20
+  for group in 0..20 {
+    expect listed.has(Unusable { label: "a{count - group}", cause: :rules_out("group{group}") })
+  }
+}
+
+test "unusable is quick on a tree that needs one child of every label" {
+  groups = List.filled_by(count / 10, parent => {
+    Rule.exactly_one("group{parent}", List.filled_by(10, n => "a{parent * 10 + n + 1}"), :refuse)
+  })
+
+  listed = Rules.new(tree() + groups).unusable()
+  expect listed.map(found => found.label).sorted() == (numbered("a")[1..] + ["a{count}"]).sorted()
+}
+
+test "unusable is quick on one required group of very many options" {
+  expect Rules.new([:exactly_one("all", numbered("a"), :refuse)]).unusable() == []
+}
+
+test "unusable is quick when very many options imply a label that has very many rivals" {
+  required = Rule.exactly_one("all", numbered("a"), :refuse)
+  supports = numbered("a").map(label => Rule.implies(label, "hub"))
+  pairs = numbered("b").map(label => Rule.excludes("hub", label, :refuse))
+  listed = Rules.new(supports + pairs + [required]).unusable()
+  expect listed.map(found => found.label).sorted() == numbered("b").sorted()
+}
+
+test "unusable is quick when each of very many options implies its own in another group" {
+  links = List.filled_by(count, n => Rule.implies("a{n}", "b{n}"))
+  groups = ["a", "b"].map(name => Rule.exactly_one(name, numbered(name), :refuse))
+  expect Rules.new(links + groups).unusable() == []
 }

@@ -101,13 +101,13 @@ fn Model.ruled_out_by(self, label: Text) -> List<Group> {
   })
 }
 
-fn Model.unusable(self) -> List<Text> {
-  @all_current(names).filter(label => @clash([label]) or not @ruled_out_by(label).is_empty())
+fn Model.unusable(self, among: [Text]) -> List<Text> {
+  @all_current(among).filter(label => @clash([label]) or not @ruled_out_by(label).is_empty())
 }
 
-fn Model.expect_unusable(self, listed: [Unusable]) {
+fn Model.expect_unusable(self, listed: [Unusable], among: [Text]) {
   labels = listed.map(found => found.label)
-  expect labels.sorted() == @unusable().sorted()
+  expect labels.sorted() == @unusable(among).sorted()
 
   sources = @declared.filter_map(rule => if rule is :implies(from, _) { some(from) } else { none })
   clashing = @all_current(sources).filter(label => @clash([label]))
@@ -288,7 +288,7 @@ test "checks, edits and unusable labels all agree with the model" {
     }
 
     expect not model.has_bad_rule()
-    model.expect_unusable(rules.unusable())
+    model.expect_unusable(rules.unusable(), among: names)
 
     // These needn't make a valid set, as if they'd been saved under other rules.
     var chosen = some_names(edit rng, 0, 3)
@@ -308,4 +308,34 @@ test "checks, edits and unusable labels all agree with the model" {
     expect endings[fault.name] >= 300
     for later in Fault.all[at + 1..] { expect endings.has("{fault.name} before {later.name}") }
   }
+}
+
+// The rules above seldom have enough exclusions to rule out a group of several options.
+test "unusable agrees with the model on rules that crowd their required groups" {
+  set_time_limit(120s)
+
+  labels: List<Text> = List.filled_by(14, n => "label{n}")
+  var ruling_out = 0, spared = 0
+  for seed in 0..1000 {
+    var rng = random.new(seed)
+    model = Model {
+      declared: List.filled_by(8 + seed % 16, number => {
+        var drawn = copy labels
+        rng.shuffle(edit drawn)
+        match number {
+          0..=1 => Rule.exactly_one("group{number}", drawn[..2 + rng.below(5)], :refuse)
+          2 => Rule.at_most_one("group{number}", drawn[..2 + rng.below(5)], :refuse)
+          _ if number % 2 == 0 => Rule.excludes(drawn[0], drawn[1], :refuse)
+          else => Rule.implies(drawn[0], drawn[1])
+        }
+      }),
+    }
+
+    listed = Rules.new(model.declared).unusable()
+    model.expect_unusable(listed, among: labels)
+    ruling_out += listed.count(found => found.cause is :rules_out(_))
+    spared += labels.size - listed.size
+  }
+
+  expect ruling_out >= 500 and spared >= 500
 }

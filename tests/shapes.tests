@@ -62,3 +62,18 @@ test "unusable is quick on rules of any shape, but for a chain with a group at e
   rules = Rules.new(declared + [Rule.implies("hub", "b0")])
   expect rules.unusable().map(found => found.label) == spoiled
 }
+
+test "unusable is quick on the same shapes when a set needs one of the rivals" {
+  (links, rivalry) = (each(Links.all), each(Rivalry.all))
+  if links == :chain_from_hub and rivalry is :pairs | :each_against_one { return }
+
+  ruling_out: List<Text> = match (links, rivalry) {
+    (_, :each_against_one) | (:into_hub, :pairs) => []
+    (:into_hub, :hub_against_each | :one_group) => numbered("a") + ["hub"]
+    (:out_of_hub | :chain_from_hub, _) => ["hub"]
+  }
+
+  required = Rule.exactly_one("required", numbered("b"), :refuse)
+  rules = Rules.new(links.rules() + rivalry.rules(:refuse) + [required])
+  expect rules.unusable().map(found => found.label).sorted() == ruling_out.sorted()
+}
