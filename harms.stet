@@ -90,6 +90,20 @@ pub proof fn saved_choices_load_again(rules: Rules, set: LabelSet) {
   }
 }
 
+// Nobody is told to mend a label that works: if an accepted set has it, it isn't reported.
+pub proof fn no_label_in_use_is_unusable(rules: Rules, set: LabelSet) {
+  require rules.is_consistent(set)
+  claim if rules.unusable() returns listed {
+    every found in listed { not set.has(found.label) }
+  }
+
+  prove every label, _ in set.reasons {
+    not rules.leads_to_rivals(label) and every id: GroupId { not rules.rules_out(label, id) }
+  } by {
+    label_in_use_is_sound(rules, set, label)
+  }
+}
+
 // The same choices are never taken for different sets, however they're ordered, repeated or
 // spelled. Different choices are never taken for the same set.
 pub proof fn sets_are_equal_when_their_choices_are(

@@ -5,7 +5,15 @@ pub module
 
 must only panic explicitly
 
-part declaring, editing, harms, meaning, proofs/editing, proofs/harms, required, unusable
+part declaring
+part editing
+part harms
+part meaning
+part proofs/editing
+part proofs/harms
+part proofs/required
+part required
+part unusable
 
 import ./rules/contests { Contest, Contests }
 import ./rules/groups { Group, GroupId, Groups }

@@ -169,9 +169,7 @@ fn rival_due_to(choice: Str, label: Str) -> Rival {
 spec fn Rules.is_true(self, found: Unusable) -> Bool {
   match found.cause {
     :conflict(conflict) => @is_conflict_among(conflict, choice => choice == found.label)
-    :rules_out(name) => any id, group in @groups.all {
-      group.name == name and @rules_out(found.label, id)
-    }
+    :rules_out(name) => @rules_out_named(found.label, name)
   }
 }
 
@@ -217,19 +215,4 @@ spec fn Rules.leads_to_rivals(self, label: Str) -> Bool {
         and @groups.are_rivals(a, b)
     }
   }
-}
-
-// Whether the two labels, with all that they imply, include two rivals.
-spec fn Rules.clash(self, one: Str, other: Str) -> Bool {
-  @has_rivals(label => @implications.leads_to(one, label) or @implications.leads_to(other, label))
-}
-
-// Whether a label clashes with every option of a required group, though it doesn't clash by itself,
-// and nor do all of the options.
-spec fn Rules.rules_out(self, label: Str, id: GroupId) -> Bool {
-  id < @groups.all.size
-    and @groups.all[id].is_required
-    and not @leads_to_rivals(label)
-    and (any option in @groups.all[id].labels { not @leads_to_rivals(option) })
-    and every option in @groups.all[id].labels { @clash(label, option) }
 }

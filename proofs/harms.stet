@@ -47,3 +47,30 @@ proof fn labels_follow_from_choices(rules: Rules, set: LabelSet) {
     }
   }
 }
+
+proof fn label_in_use_is_sound(rules: Rules, set: LabelSet, label: Text) {
+  require rules.is_consistent(set) and set.reasons.has(label)
+  claim not rules.leads_to_rivals(label)
+  claim every id: GroupId { not rules.rules_out(label, id) }
+
+  labels_follow_from_choices(rules, set)
+  prove every source: Text {
+    every from: Text {
+      every to: Text {
+        if rules.implications.leads_to(source, from) and rules.implications.leads_to(from, to) {
+          rules.implications.leads_to(source, to)
+        }
+      }
+    }
+  } by {
+    implications.chains_join(rules.implications, source, from)
+  }
+
+  prove every from, _ in set.reasons {
+    every to: Text {
+      if rules.implications.leads_to(from, to) { set.reasons.has(to) }
+    }
+  }
+
+  prove every option, _ in set.reasons { not rules.clash(label, option) }
+}

@@ -59,9 +59,27 @@ pub fn Groups.of(self, label: Str) -> [GroupId] {
 
 // Returns the rivals that these labels have in every group but one.
 pub fn Groups.rivals_outside(self, skipped: GroupId, labels: [Text]) -> List<Text> {
+  claim every rival: Text {
+    result.has(rival) == any label in labels { @are_rivals_outside(skipped, label, rival) }
+  }
+
   var rivals = List<Text>()
-  for label in labels {
-    for id in @of(label) {
+  for at, label in labels {
+    invariant every rival: Text {
+      rivals.has(rival)
+        == any earlier in labels[..at] { @are_rivals_outside(skipped, earlier, rival) }
+    }
+
+    spec before = rivals
+    ids = @of(label)
+    for done, id in ids {
+      invariant every rival: Text {
+        rivals.has(rival)
+          == (before.has(rival)
+            or (rival != label
+              and any earlier in ids[..done] { earlier != skipped and @has(earlier, rival) }))
+      }
+
       if id != skipped {
         rivals.append(@all[id].labels.keys().filter(other => other != label))
       }
@@ -164,7 +182,7 @@ pub fn Groups.check(self, labels: Reasons) fails Refusal {
   }
 }
 
-spec fn is_listed(by_label: Map<Text, List<GroupId>>, label: Str, id: GroupId) -> Bool {
+pub spec fn is_listed(by_label: Map<Text, List<GroupId>>, label: Str, id: GroupId) -> Bool {
   by_label.get(label) is some(ids) and ids.has(id)
 }
 
@@ -174,6 +192,10 @@ pub spec fn Groups.has(self, id: Int, label: Str) -> Bool {
 
 pub spec fn Groups.are_rivals(self, a: Str, b: Str) -> Bool {
   a != b and any id in 0..@all.size { @has(id, a) and @has(id, b) }
+}
+
+pub spec fn Groups.are_rivals_outside(self, skipped: GroupId, a: Str, b: Str) -> Bool {
+  a != b and any id in 0..@all.size { id != skipped and @has(id, a) and @has(id, b) }
 }
 
 // Whether the conflict's two sides are different labels of a group that has the name it gives.

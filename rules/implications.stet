@@ -38,8 +38,19 @@ pub fn Implications.consequences(self, start: Str) -> Set<Text> {
   claim every label: Text { result.has(label) == @leads_to(start, label) }
   claim every label in result { label == start or @is_implied(label) }
 
-  found = graph.reachable<Text>([start], label => @direct.get(label) else [])
-  proof chain_is_forced(self, start, found.keys())
+  @all_consequences([start])
+}
+
+// Returns these labels and all that they imply, in one search.
+pub fn Implications.all_consequences(self, starts: [Text]) -> Set<Text> {
+  claim every label: Text {
+    result.has(label) == any start in starts { @leads_to(start, label) }
+  }
+
+  claim every label in result { starts.has(label) or @is_implied(label) }
+
+  found = graph.reachable<Text>(starts, label => @direct.get(label) else [])
+  proof chain_is_forced(self, starts, found.keys())
   prove every from in found {
     every to: Text {
       if @has(from, to) { found.has(to) }
@@ -48,11 +59,6 @@ pub fn Implications.consequences(self, start: Str) -> Set<Text> {
 
   prove every label: Text { SpecSet.of(found.keys()).has(label) == found.has(label) }
   found
-}
-
-// Returns these labels and all that they imply, in one search.
-pub fn Implications.all_consequences(self, starts: [Text]) -> Set<Text> {
-  graph.reachable<Text>(starts, label => @direct.get(label) else [])
 }
 
 // Returns these implications turned around, so that a label's consequences are all that lead to it.
@@ -125,15 +131,17 @@ pub spec fn Implications.leads_to(self, from: Str, to: Str) -> Bool {
   }
 }
 
-proof fn chain_is_forced(implications: Implications, start: Str, labels: [Text]) {
+proof fn chain_is_forced(implications: Implications, starts: [Text], labels: [Text]) {
   require every at, label in labels {
-    label == start or any earlier in 0..at { implications.has(labels[earlier], label) }
+    starts.has(label) or any earlier in 0..at { implications.has(labels[earlier], label) }
   }
 
-  claim every label in labels { implications.leads_to(start, label) }
+  claim every label in labels {
+    any start in starts { implications.leads_to(start, label) }
+  }
 
   if labels.size > 0 {
-    chain_is_forced(implications, start, labels[..labels.size - 1])
+    chain_is_forced(implications, starts, labels[..labels.size - 1])
   }
 }
 
@@ -163,4 +171,12 @@ pub proof fn only_sources_lead_on(implications: Implications, from: Text) {
 
   spec alone = SpecSet<Text>().with_key(from)
   prove (any to: Text { implications.has(from, to) }) or implications.is_closed(alone)
+}
+
+pub proof fn chains_join(implications: Implications, from: Text, via: Text) {
+  claim every to: Text {
+    if implications.leads_to(from, via) and implications.leads_to(via, to) {
+      implications.leads_to(from, to)
+    }
+  }
 }

@@ -1,33 +1,145 @@
-// Finds any label's rivals among a few given labels, without reading the rest of its groups.
+// Finds any label's rivals among some given labels, without reading the rest of its groups.
 
-import ./groups { GroupId, Groups }
+import ./groups { GroupId, Groups, is_listed }
 
 // Both indexes have just the groups that one of the given labels is in.
 pub type Rivalries { given_by_group: Map<GroupId, List<Text>>, by_label: Map<Text, List<GroupId>> }
-
-pub fn Rivalries.new(groups: Groups, given: Set<Text>) -> Rivalries {
-  var given_by_group = Map<GroupId, List<Text>>()
-  for label in given {
-    for id in groups.of(label) { given_by_group.get_or_insert(id, []).push(label) }
-  }
-
-  var by_label = Map<Text, List<GroupId>>()
-  for id, _ in given_by_group {
-    for label in groups.all[id].labels { by_label.get_or_insert(label, []).push(id) }
-  }
-
-  Rivalries { given_by_group, by_label }
-}
-
-pub fn Rivalries.has(self, label: Str) -> Bool { @by_label.has(label) }
-
-pub fn Rivalries.rivals_of(self, labels: [Text]) -> List<Text> {
-  var rivals = List<Text>()
-  for label in labels {
-    for id in @by_label[label] {
-      rivals.append(@given_by_group[id].filter(other => other != label))
+  claim every label: Text {
+    every id: GroupId {
+      if is_listed(@by_label, label, id) { @given_by_group.has(id) }
     }
   }
 
+pub fn Rivalries.new(groups: Groups, given: Set<Text>) -> Rivalries {
+  claim result.is_index_of(groups, given)
+
+  given_by_group = index_by_group(groups, given)
+  Rivalries { by_label: index_by_label(groups, given_by_group.keys()), given_by_group }
+}
+
+// Returns those of these labels that are in a group with a given label. The rest have no rivals
+// here.
+pub fn Rivalries.contested(self, labels: Set<Text>) -> List<Text> {
+  claim every label in result { labels.has(label) }
+  claim every label in labels {
+    every rival: Text {
+      if @lists(label, rival) { result.has(label) }
+    }
+  }
+
+  labels.keys().filter(label => @by_label.has(label))
+}
+
+// Returns the given labels that are rivals of any of these.
+pub fn Rivalries.rivals_of(self, labels: [Text]) -> List<Text> {
+  claim every rival: Text {
+    result.has(rival) == any label in labels { @lists(label, rival) }
+  }
+
+  var rivals = List<Text>()
+  for at, label in labels {
+    invariant every rival: Text {
+      rivals.has(rival) == any earlier in labels[..at] { @lists(earlier, rival) }
+    }
+
+    rivals.append(@rivals_of_one(label))
+  }
+
   rivals
+}
+
+fn Rivalries.rivals_of_one(self, label: Str) -> List<Text> {
+  claim every rival: Text { result.has(rival) == @lists(label, rival) }
+
+  ids = @by_label.get(label) else return []
+  ids.flat_map(id => @given_by_group[id]).filter(other => other != label)
+}
+
+fn index_by_group(groups: Groups, labels: Set<Text>) -> Map<GroupId, List<Text>> {
+  claim every id, _ in result { id < groups.all.size }
+  claim every id: GroupId {
+    every label: Text {
+      is_member(result, id, label) == (labels.has(label) and groups.has(id, label))
+    }
+  }
+
+  var by_group = Map<GroupId, List<Text>>()
+  for label in labels {
+    invariant every id, _ in by_group { id < groups.all.size }
+    invariant every id: GroupId {
+      every other: Text {
+        is_member(by_group, id, other)
+          == (labels.has(other) and not _rest.has(other) and groups.has(id, other))
+      }
+    }
+
+    spec before = by_group
+    ids = groups.of(label)
+    for at, id in ids {
+      invariant every listed, _ in by_group { listed < groups.all.size }
+      invariant every listed: GroupId {
+        every other: Text {
+          is_member(by_group, listed, other)
+            == (is_member(before, listed, other) or (other == label and ids[..at].has(listed)))
+        }
+      }
+
+      by_group.get_or_insert(id, []).push(label)
+    }
+  }
+
+  by_group
+}
+
+fn index_by_label(groups: Groups, ids: [GroupId]) -> Map<Text, List<GroupId>> {
+  proved require every id in ids { id < groups.all.size }
+  claim every label: Text {
+    every id: GroupId {
+      is_listed(result, label, id) == (ids.has(id) and groups.has(id, label))
+    }
+  }
+
+  var by_label = Map<Text, List<GroupId>>()
+  for at, id in ids {
+    invariant every label: Text {
+      every listed: GroupId {
+        is_listed(by_label, label, listed) == (ids[..at].has(listed) and groups.has(listed, label))
+      }
+    }
+
+    spec before = by_label
+    group = groups.all[id]
+    for label in group.labels {
+      invariant every other: Text {
+        every listed: GroupId {
+          is_listed(by_label, other, listed)
+            == (is_listed(before, other, listed)
+              or (listed == id and groups.has(id, other) and not _rest.has(other)))
+        }
+      }
+
+      by_label.get_or_insert(label, []).push(id)
+    }
+  }
+
+  by_label
+}
+
+spec fn is_member(by_group: Map<GroupId, List<Text>>, id: GroupId, label: Str) -> Bool {
+  by_group.get(id) is some(labels) and labels.has(label)
+}
+
+pub spec fn Rivalries.lists(self, label: Str, rival: Str) -> Bool {
+  opaque
+  rival != label and any id: GroupId {
+    is_listed(@by_label, label, id) and is_member(@given_by_group, id, rival)
+  }
+}
+
+pub spec fn Rivalries.is_index_of(self, groups: Groups, given: Set<Text>) -> Bool {
+  every label: Text {
+    every rival: Text {
+      @lists(label, rival) == (given.has(rival) and groups.are_rivals(label, rival))
+    }
+  }
 }

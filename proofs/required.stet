@@ -1,0 +1,205 @@
+// Terms and lemmas for the search in required.stet.
+
+part of labelsets
+
+// Whether these are the group's options that don't clash by themselves.
+spec fn Rules.are_sound_options(self, id: GroupId, options: [Text]) -> Bool {
+  every label: Text {
+    options.has(label) == (@groups.has(id, label) and not @leads_to_rivals(label))
+  }
+}
+
+spec fn Rules.rules_out_any(self, label: Str, ids: [GroupId]) -> Bool {
+  any id in ids { @rules_out(label, id) }
+}
+
+// Whether the two maps, between them, have each label that leads to one of theirs.
+spec fn Rules.has_all_leading_to(
+  self,
+  conflicts: Map<Text, Conflict>,
+  found: Map<Text, Text>,
+) -> Bool {
+  every from: Text {
+    every to: Text {
+      if @implications.leads_to(from, to) and (conflicts.has(to) or found.has(to)) {
+        conflicts.has(from) or found.has(from)
+      }
+    }
+  }
+}
+
+// Whether the label and the option each lead to one of two rivals.
+spec fn Rules.opposes(self, label: Str, option: Str) -> Bool {
+  opaque
+  any held: Text {
+    any rival: Text {
+      @implications.leads_to(option, held)
+        and @implications.leads_to(label, rival)
+        and @groups.are_rivals(held, rival)
+    }
+  }
+}
+
+spec fn Rules.leads_to_rival_of(self, label: Str, contested: [Text]) -> Bool {
+  opaque
+  any held in contested {
+    any rival: Text {
+      @implications.leads_to(label, rival) and @groups.are_rivals(held, rival)
+    }
+  }
+}
+
+spec fn Rules.leads_to_any(self, label: Str, rivals: [Text]) -> Bool {
+  opaque
+  any rival in rivals { @implications.leads_to(label, rival) }
+}
+
+spec fn Rules.is_unrelated(self, label: Str, options: [Text]) -> Bool {
+  opaque
+  every option in options {
+    not @implications.leads_to(label, option) and not @implications.leads_to(option, label)
+  }
+}
+
+proof fn ruling_out_is_opposing_all(rules: Rules, label: Text, id: GroupId, options: [Text]) {
+  require id < rules.groups.all.size and rules.groups.all[id].is_required
+  require rules.are_sound_options(id, options)
+  claim rules.rules_out(label, id)
+    == (options.size > 0
+      and not rules.leads_to_rivals(label)
+      and every option in options { rules.opposes(label, option) })
+
+  prove every option: Text {
+    rules.clash(label, option)
+      == (rules.leads_to_rivals(label)
+        or rules.leads_to_rivals(option)
+        or rules.opposes(label, option))
+  }
+
+  if options.size > 0 { prove options.has(options[0]) }
+}
+
+// If either led to the other, that one would clash by itself.
+proof fn no_chain_joins(rules: Rules, label: Text, id: GroupId, option: Text) {
+  claim if rules.rules_out(label, id) and rules.groups.has(id, option) {
+    not rules.implications.leads_to(label, option)
+      and (rules.leads_to_rivals(option) or not rules.implications.leads_to(option, label))
+  }
+
+  implications.chains_join(rules.implications, label, option)
+  implications.chains_join(rules.implications, option, label)
+}
+
+proof fn ruling_out_is_unrelated(rules: Rules, label: Text, id: GroupId, options: [Text]) {
+  require rules.are_sound_options(id, options)
+  claim if rules.rules_out(label, id) { rules.is_unrelated(label, options) } by {
+    prove every option in options {
+      not rules.implications.leads_to(label, option)
+        and not rules.implications.leads_to(option, label)
+    } by {
+      no_chain_joins(rules, label, id, option)
+    }
+  }
+}
+
+proof fn rival_is_outside(rules: Rules, label: Text, id: GroupId, option: Text, rivals: [Text]) {
+  require rules.rules_out(label, id)
+  require rules.groups.has(id, option) and not rules.leads_to_rivals(option)
+  require every held: Text {
+    every rival: Text {
+      if rules.implications.leads_to(option, held)
+          and rules.groups.are_rivals_outside(id, held, rival) {
+        rivals.has(rival)
+      }
+    }
+  }
+
+  claim rules.leads_to_any(label, rivals)
+
+  prove rules.opposes(label, option)
+  prove every rival: Text {
+    if rules.implications.leads_to(label, rival) { not rules.groups.has(id, rival) }
+  } by {
+    no_chain_joins(rules, label, id, rival)
+  }
+}
+
+// A label that leads to an unusable one has all of its consequences, so it's unusable too.
+proof fn faults_are_inherited(rules: Rules, from: Text, to: Text) {
+  require rules.implications.leads_to(from, to)
+  claim if rules.leads_to_rivals(to) { rules.leads_to_rivals(from) }
+  claim every id: GroupId {
+    if rules.rules_out(to, id) { rules.leads_to_rivals(from) or rules.rules_out(from, id) }
+  }
+
+  implications.chains_join(rules.implications, from, to)
+  prove every option: Text {
+    if rules.clash(to, option) { rules.clash(from, option) }
+  }
+}
+
+proof fn listing_spreads(
+  rules: Rules,
+  ids: [GroupId],
+  conflicts: Map<Text, Conflict>,
+  found: Map<Text, Text>,
+) {
+  require every label: Text { conflicts.has(label) == rules.leads_to_rivals(label) }
+  require every label: Text { found.has(label) == rules.rules_out_any(label, ids) }
+  claim rules.has_all_leading_to(conflicts, found)
+
+  prove every from: Text {
+    every to: Text {
+      if rules.implications.leads_to(from, to) and (conflicts.has(to) or found.has(to)) {
+        conflicts.has(from) or found.has(from)
+      }
+    }
+  } by {
+    faults_are_inherited(rules, from, to)
+  }
+}
+
+proof fn only_contested_labels_matter(
+  rules: Rules,
+  rivalries: Rivalries,
+  relevant: Set<Text>,
+  label: Text,
+  option: Text,
+  contested: [Text],
+) {
+  require rivalries.is_index_of(rules.groups, relevant)
+  require every to: Text {
+    if rules.implications.leads_to(label, to) { relevant.has(to) }
+  }
+
+  require every held in contested { rules.implications.leads_to(option, held) }
+  require every held: Text {
+    every rival: Text {
+      if rules.implications.leads_to(option, held) and rivalries.lists(held, rival) {
+        contested.has(held)
+      }
+    }
+  }
+
+  claim rules.opposes(label, option) == rules.leads_to_rival_of(label, contested)
+}
+
+proof fn only_relevant_rivals_matter(
+  rules: Rules,
+  rivalries: Rivalries,
+  relevant: Set<Text>,
+  label: Text,
+  contested: [Text],
+  rivals: [Text],
+) {
+  require rivalries.is_index_of(rules.groups, relevant)
+  require every to: Text {
+    if rules.implications.leads_to(label, to) { relevant.has(to) }
+  }
+
+  require every rival: Text {
+    rivals.has(rival) == any held in contested { rivalries.lists(held, rival) }
+  }
+
+  claim rules.leads_to_any(label, rivals) == rules.leads_to_rival_of(label, contested)
+}
