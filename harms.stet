@@ -104,6 +104,21 @@ pub proof fn no_label_in_use_is_unusable(rules: Rules, set: LabelSet) {
   }
 }
 
+// Nobody is told to mend a name that's retired.
+pub proof fn no_retired_name_is_unusable(rules: Rules) {
+  claim if rules.unusable() returns listed {
+    every found in listed { rules.current_name(found.label) == found.label }
+  }
+
+  prove every label: Text {
+    if rules.leads_to_rivals(label) or any id: GroupId { rules.rules_out(label, id) } {
+      rules.current_name(label) == label
+    }
+  } by {
+    retired_name_is_in_no_clash(rules, label)
+  }
+}
+
 // The same choices are never taken for different sets, however they're ordered, repeated or
 // spelled. Different choices are never taken for the same set.
 pub proof fn sets_are_equal_when_their_choices_are(

@@ -41,6 +41,14 @@ pub type Rules { renames: Renames, implications: Implications, groups: Groups }
   claim every label: Text {
     if @implications.is_implied(label) { @renames.current(label) == label }
   }
+  claim every from: Text {
+    every to: Text {
+      if @implications.has(from, to) { @renames.current(from) == from }
+    }
+  }
+  claim every group in @groups.all {
+    every label in group.labels { @renames.current(label) == label }
+  }
 
 // A set of labels that some rules have accepted.
 pub type LabelSet {

@@ -29,6 +29,7 @@ pub fn Rules.unusable(self) -> List<Unusable> {
   }
 
   claim every found in result { @is_true(found) }
+  claim result.all_distinct(found => found.label)
 
   backward = @implications.reversed()
   conflicts = @own_conflicts(backward)
@@ -70,6 +71,7 @@ fn Rules.in_declared_order(self, conflicts: Map<Text, Conflict>) -> List<Unusabl
   }
 
   claim every found in result { @is_true(found) }
+  claim result.all_distinct(found => found.label)
 
   sources = @implications.sources()
   prove every label: Text {

@@ -74,3 +74,16 @@ proof fn label_in_use_is_sound(rules: Rules, set: LabelSet, label: Text) {
 
   prove every option, _ in set.reasons { not rules.clash(label, option) }
 }
+
+proof fn retired_name_is_in_no_clash(rules: Rules, name: Text) {
+  require name.size <= Size.max_items()
+  claim if rules.current_name(name) != name {
+    not rules.leads_to_rivals(name) and every id: GroupId { not rules.rules_out(name, id) }
+  } by {
+    implications.only_sources_lead_on(rules.implications, name)
+    prove every id: Int { not rules.groups.has(id, name) }
+    prove every option: Text {
+      if rules.clash(name, option) { rules.leads_to_rivals(option) }
+    }
+  }
+}

@@ -30,6 +30,8 @@ pub fn Implications.sources(self) -> List<Text> {
     }
   }
 
+  claim result.all_distinct(label => label)
+
   @direct.keys()
 }
 
