@@ -71,7 +71,6 @@ fn Rules.rivals_of_an_option(self, id: GroupId, options: [Text]) -> List<Text> {
 
   // Any option would do, but this one is likely to have the fewest rivals.
   option = options.min_by(label => @groups.of(label).size) else return []
-  prove options.has(option)
 
   // The other options don't count, since a label that leads to one of those can stand with it.
   held = @implications.consequences(option).keys()

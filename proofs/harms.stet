@@ -81,9 +81,5 @@ proof fn retired_name_is_in_no_clash(rules: Rules, name: Text) {
     not rules.leads_to_rivals(name) and every id: GroupId { not rules.rules_out(name, id) }
   } by {
     implications.only_sources_lead_on(rules.implications, name)
-    prove every id: Int { not rules.groups.has(id, name) }
-    prove every option: Text {
-      if rules.clash(name, option) { rules.leads_to_rivals(option) }
-    }
   }
 }

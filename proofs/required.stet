@@ -69,6 +69,7 @@ proof fn ruling_out_is_opposing_all(rules: Rules, label: Text, id: GroupId, opti
       and not rules.leads_to_rivals(label)
       and every option in options { rules.opposes(label, option) })
 
+  // Of the two rivals in a clash, both come from the label, both from the option, or one from each.
   prove every option: Text {
     rules.clash(label, option)
       == (rules.leads_to_rivals(label)

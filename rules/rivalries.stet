@@ -37,13 +37,7 @@ pub fn Rivalries.rivals_of(self, labels: [Text]) -> List<Text> {
   }
 
   var rivals = List<Text>()
-  for at, label in labels {
-    invariant every rival: Text {
-      rivals.has(rival) == any earlier in labels[..at] { @lists(earlier, rival) }
-    }
-
-    rivals.append(@rivals_of_one(label))
-  }
+  for label in labels { rivals.append(@rivals_of_one(label)) }
 
   rivals
 }
