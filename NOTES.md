@@ -1,20 +1,7 @@
 # Notes
 
 ## Open questions
-- **Which policies can a group have?** SPEC.md names none. There are three: refuse the newcomer,
-  displace a rival unless it's still implied, or displace it along with the choices that imply it.
-- **What if two groups' policies disagree about one edit?** The one that refuses wins, since a
-  refusal loses nothing.
-- **Can a label that's both chosen and implied be removed?** No: it's "still implied", so the removal
-  is refused, and the label stays chosen.
-- **Does a label have to be declared?** No. One that no rule mentions is accepted, so a typo is too.
-- **Does the name `a/b` that `:excludes` makes count as a group's name?** Not for "two groups of one
-  name", which only compares names that the user wrote. So a pair may be declared twice, or share its
-  name with another group. All of them apply, but a report's `group` doesn't tell them apart.
-- **May a name have two replacements that end at one label?** No. With `a` retired to `b` and `b` to
-  `c`, also retiring `a` to `c` is refused, though it would mean the same.
-- **Does order count when two sets are compared?** No: `==` asks for the same labels with the same
-  choices behind them. To see a change of order too, compare `chosen()`.
+None.
 
 ## What must always hold
 1. An accepted set has everything that its labels imply.
@@ -32,6 +19,12 @@
    true.
 
 ## Other rules
+- A group has one of three policies: refuse the newcomer, displace a rival unless it's still implied,
+  or displace it along with the choices that imply it. If two groups disagree about an edit, the one
+  that refuses wins.
+- A label needn't be declared. One that no rule mentions is accepted, so a typo is too.
+- Removing a label that's both chosen and implied is refused, and it stays chosen.
+- `==` on sets ignores order. To see a change of order too, compare `chosen()`.
 - Adding a label that's only implied makes it chosen, so it outlives its supports.
 - Adding a choice again, or removing a label that isn't there, changes nothing in a valid set.
 - Rivals that one edit brings in together are refused under every policy.
@@ -47,3 +40,8 @@
 - Rules are refused for two groups of one name, a required group with no labels, a label that excludes
   itself (under any of its names), a name with two replacements, or a cycle of replacements. They
   aren't refused for making a label unusable.
+- Two different replacements for one name are refused even if they end at one label. With `a` retired
+  to `b` and `b` to `c`, `a` can't also be retired to `c`.
+- "Two groups of one name" only compares names that the user wrote, and not the `a/b` that `:excludes`
+  makes. So a pair may be declared twice, or share its name with another group. All of them apply, but
+  a report's `group` doesn't tell them apart.
