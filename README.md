@@ -59,7 +59,7 @@ A group's policy applies when an edit adds or implies a rival of the label that 
 | `Rules.new(declared)` | Rules to use on any number of sets. It fails with a `BadRule`, such as a cycle of retired names. |
 | `rules.check(chosen)` | The `LabelSet` that these choices make. It displaces nothing. |
 | `rules.apply(chosen, add: […], remove: […])` | An `Outcome`: the new `set`, the choices that were `displaced`, and the names that were `renamed`. |
-| `rules.unusable()` | Each label that implies its own rival, or two rivals, with the `conflict`. It misses one that only rules out every option of a required group. |
+| `rules.unusable()` | An `Unusable` for each label that its own implications rule out, with the `label` and the `cause`. See below. |
 | `rules.current_name(name)` | The label that a name means today. |
 | `set.has(label)`, `set.labels()`, `set.chosen()` | What's in a set, by current names. |
 | `set.reasons` | A Map from each label to its `Reason`: `is_chosen`, and the chosen labels that it's `implied_by`. |
@@ -79,11 +79,41 @@ refused as a whole. If saved choices fail `check` after the rules change, `apply
 that they find. In a tree of a million labels, an edit took about 8 µs. A label with 5,000 rivals
 made it 70 µs.
 
-`unusable` searches back from the labels of each group, and took under a second with that whole tree
-in groups. It's slow if the same long search has to be made for many groups:
+## Unusable labels
+Labels *clash* if they, with all that they imply, include two rivals. `unusable` lists a label for one
+of two causes, whatever the policies. You can match on an entry's `cause`, or print the entry, as in
+"draft is unusable: it rules out every option of channel".
+
+| Cause | Why no set can have the label |
+|-|-|
+| `:conflict(conflict)` | It clashes by itself. These come first, in the order of each label's first `:implies`. |
+| `:rules_out(group)` | It doesn't, but it clashes with every option of this required group. These are in no set order. |
+
+If a required group's options all clash by themselves, they're what needs mending, and that group puts
+no other label on the list.
+
+**Each required group is judged on its own,** so a label that isn't listed may still fit no set. Say
+that a set needs `web` or `print`, and `colour` or `mono`. If `poster` excludes `web` and `mono`, and
+`print` excludes `colour`, no set can have `poster`. It isn't listed, since that takes both groups.
+
+`unusable` searches back from the labels of each group, and took under a second with a tree of a
+million labels in groups. A required group of 50,000 options took 20 ms, and under 0.2 seconds when
+50,000 labels ruled it out through one that they imply. A tree of 100,000 labels with twenty required
+groups of ten options took 20 ms, and under 2 seconds when its top labels excluded most options (6
+seconds if the tree was a single chain).
+
+It's slow if a long search has to be made for each of many groups or options:
 - A chain of 10,000 implications with a group at every level took 3 seconds. Twice the depth takes
   four times as long.
 - Two labels that share 1,000 groups, and that 50,000 others imply, took 2 seconds.
+- A large required group is slow if its options clash with many labels, each through different rivals.
+  With 5,000 options, each with its own rival, and 5,000 labels that imply all of those, it took 7
+  seconds. It took as long when each option implied its own label of a second group, and some other
+  label implied that too.
+- So is one whose options each imply very many labels, if some label clashes with most of them. With
+  5,000 options that each imply 5,000 labels, it took 3 seconds.
+- Many required groups are slow if each has an option that implies very many labels, or that very many
+  usable ones clash with. With 5,000 groups and 5,000 such labels, it took 14 seconds.
 
 ## What's proved
 These hold for all rules and inputs, for calls that return. They rely on the claims of Stet's own
@@ -92,7 +122,14 @@ libraries, such as `graph.reachable`. `stet prove --list-claims` prints them as 
 **Rules**
 - Rules are refused exactly when they have one of the mistakes in `BadRule`, and for one that they have.
 - The implications, groups and retired names in use are the ones that were declared.
-- `unusable` lists exactly the labels that, with their implications, include two rivals.
+
+**Unusable labels**
+- `unusable` lists exactly the labels that clash by themselves, or with every option of a required group
+  whose options don't all clash by themselves.
+- A `:conflict` entry gives a conflict that choosing just that label causes. A `:rules_out` entry names
+  such a group, and its label doesn't clash by itself.
+- No label is listed twice, and no retired name is listed.
+- A label that's in a set from `check` or `apply` is never listed under the same rules.
 
 **Sets**
 - A set from `check` or `apply` has all that its labels imply, no two rivals, a label from each
@@ -132,12 +169,15 @@ libraries, such as `graph.reachable`. `stet prove --list-claims` prints them as 
 None of the package's own lookups can panic.
 
 ## What's only tested
-- The order of each list in a result, and that it has no repeats.
+- The order of each list in a result, and that lists other than `unusable`'s have no repeats.
 - That the name in `:retired_in_cycle` is on the cycle. It's proved that its replacements never end.
 - The wording of messages, and reading rules from JSON.
 - That calls end, and are quick on 100,000 rules of a dozen shapes, apart from the slow cases above.
+  `unusable` is also tried on those shapes with a required group of 50,000 options.
 
-The tests are examples, and a comparison with a plain model on 2,000 random sets of rules.
+The tests are examples, and a comparison with a plain model on 2,000 random sets of rules, and
+1,000 more for `unusable`.
 
 Nothing is promised about which is reported of several faults of one kind, several mistakes in the
-rules, several conflicts of one unusable label, or several groups that displace one choice.
+rules, several conflicts of one unusable label, several groups that one label rules out, or several
+groups that displace one choice.
