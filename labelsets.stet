@@ -41,14 +41,7 @@ pub type Rules { renames: Renames, implications: Implications, groups: Groups }
   claim every label: Text {
     if @implications.is_implied(label) { @renames.current(label) == label }
   }
-  claim every from: Text {
-    every to: Text {
-      if @implications.has(from, to) { @renames.current(from) == from }
-    }
-  }
-  claim every group in @groups.all {
-    every label in group.labels { @renames.current(label) == label }
-  }
+  claim use_current_names(@renames, @implications, @groups)
 
 // A set of labels that some rules have accepted.
 pub type LabelSet {
@@ -133,6 +126,20 @@ pub spec fn Rules.is_consistent(self, set: LabelSet) -> Bool {
     and @groups.has_no_rivals(set.reasons)
     and @groups.has_all_required(set.reasons)
     and every label, _ in set.reasons { @current_name(label) == label }
+}
+
+// Whether no retired name implies anything, or is in a group. Only a proof about `unusable` needs
+// this, so it's opaque, which keeps it out of the way of the proofs about edits.
+spec fn use_current_names(names: Renames, links: Implications, exclusions: Groups) -> Bool {
+  opaque
+  (every from: Text {
+    every to: Text {
+      if links.has(from, to) { names.current(from) == from }
+    }
+  })
+    and every group in exclusions.all {
+      every label in group.labels { names.current(label) == label }
+    }
 }
 
 // Whether one of the names means this label, or a label that implies it.
