@@ -21,9 +21,11 @@ pub fn Rules.new(declared: [Rule]) -> Rules fails BadRule {
     renames: Renames.new(declared),
     implications: Implications.new(),
     groups: Groups.new(),
+    defaults: [],
   }
 
   for rule in declared { rules.declare(rule) }
+  rules.defaults = read_defaults(declared, rules.renames, rules.groups)
 
   rules
 }
@@ -88,7 +90,8 @@ fn Rules.declare(edit self, rule: Rule) fails BadRule {
       if labels.is_empty() { fail :no_options(name) }
       @add_group(name, labels, policy, is_required: true)
     }
-    :retired(_, _) => {}  // These were read first, since the other rules may use retired names.
+    :retired(_, _) => {}   // These were read first, since the other rules may use retired names.
+    :defaults(_, _) => {}  // These are read last, since they may come before their groups.
   }
 }
 
@@ -103,6 +106,8 @@ spec fn has_mistake(declared: [Rule], mistake: BadRule) -> Bool {
     :retired_in_cycle(name) => renames.is_retired_forever(declared, name)
     :no_options(_) | :excludes_itself(_) => Renames.new(declared) returns names
       and any rule in declared { is_mistaken(names, rule, mistake) }
+    :no_required_group(_) | :no_defaults(_) | :not_an_option(_, _) | :defaults_twice(_) =>
+      Renames.new(declared) returns names and defaults.have_mistake(declared, names, mistake)
   }
 }
 
@@ -122,7 +127,7 @@ spec fn is_mistaken(names: Renames, rule: Rule, mistake: BadRule) -> Bool {
       and names.current(second) == label
     :exactly_one(name, labels, _) =>
       mistake is :no_options(group) and group == name and labels.is_empty()
-    :implies(_, _) | :at_most_one(_, _, _) | :retired(_, _) => false
+    :implies(_, _) | :at_most_one(_, _, _) | :retired(_, _) | :defaults(_, _) => false
   }
 }
 
@@ -162,6 +167,6 @@ spec fn declares_group(names: Renames, rule: Rule, group: Group) -> Bool {
     :at_most_one(name, labels, policy) | :exactly_one(name, labels, policy) => group.name == name
       and group.policy == policy
       and every label: Text { group.labels.has(label) == names.is_named(labels, label) }
-    :implies(_, _) | :retired(_, _) => false
+    :implies(_, _) | :retired(_, _) | :defaults(_, _) => false
   }
 }

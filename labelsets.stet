@@ -16,6 +16,7 @@ part required
 part unusable
 
 import ./rules/contests { Contest, Contests }
+import ./rules/defaults { Defaults, read_defaults }
 import ./rules/groups { Group, GroupId, Groups }
 import ./rules/implications { Implications }
 import ./rules/reasons {
@@ -37,7 +38,12 @@ pub type Displaced = contests.Displaced
 pub type Renamed = renames.Renamed
 
 // Rules that are ready to use, on any number of sets.
-pub type Rules { renames: Renames, implications: Implications, groups: Groups }
+pub type Rules {
+  renames: Renames,
+  implications: Implications,
+  groups: Groups,
+  defaults: List<Defaults>,
+}
   claim every label: Text {
     if @implications.is_implied(label) { @renames.current(label) == label }
   }

@@ -57,6 +57,11 @@ pub fn Groups.of(self, label: Str) -> [GroupId] {
   if @by_label.get(label) is some(ids) { ids } else { [] }
 }
 
+// Leaves out the other groups, since an `excludes` may share a required group's name.
+pub fn Groups.required_by_name(self) -> Map<Text, GroupId> {
+  Map.of(@required, id => (@all[id].name, id))
+}
+
 // Returns the rivals that these labels have in every group but one.
 pub fn Groups.rivals_outside(self, skipped: GroupId, labels: [Text]) -> List<Text> {
   claim every rival: Text {

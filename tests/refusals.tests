@@ -76,4 +76,8 @@ test "each mistake in the rules has its own message" {
   expect "{BadRule.excludes_itself("a")}" == "a can't exclude itself"
   expect "{BadRule.retired_twice("a")}" == "a has two different replacements"
   expect "{BadRule.retired_in_cycle("a")}" == "the replacements of a lead back to it"
+  expect "{BadRule.no_required_group("size")}" == "size has defaults, but isn't a required group"
+  expect "{BadRule.no_defaults("size")}" == "the list of defaults for size is empty"
+  expect "{BadRule.not_an_option("size", "red")}" == "the default red isn't an option of size"
+  expect "{BadRule.defaults_twice("size")}" == "size has two lists of defaults"
 }
