@@ -98,7 +98,7 @@ pub fn Rules.apply(self, chosen: [Text], add: [Text] = [], remove: [Text] = []) 
   remaining = kept.filter(label => not displaced.has(label)).union(added)
   prove every label: Text { remaining.has(label) == asked.chooses(label) }
 
-  labels = explain(@implications, remaining)
+  var labels = explain(@implications, remaining)
   proof results_agree(asked, labels)
   proof blocks_agree(asked, contested, labels)
   proof contest_reports_agree(asked, contested, labels)
@@ -107,7 +107,7 @@ pub fn Rules.apply(self, chosen: [Text], add: [Text] = [], remove: [Text] = []) 
   // A removal that fails may leave a conflict too, so it's reported first, as the cause.
   check_removed(labels, removed)
   contested.check(@groups, labels)
-  @groups.check(labels)
+  @complete(edit labels, removed)
   Outcome {
     set: LabelSet { reasons: labels, choices: remaining },
     displaced: displaced.values(),

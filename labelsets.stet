@@ -7,6 +7,7 @@ must only panic explicitly
 
 part declaring
 part editing
+part filling
 part harms
 part meaning
 part proofs/editing
@@ -20,7 +21,8 @@ import ./rules/defaults { Defaults, read_defaults }
 import ./rules/groups { Group, GroupId, Groups }
 import ./rules/implications { Implications }
 import ./rules/reasons {
-  Reasons, explain, explains, has_all_implied, has_supports_of, is_chosen, is_implied_by,
+  Reasons, add_default, explain, explains, groups_bringing, has_all_implied, has_defaults_of,
+  has_supports_of, is_chosen, is_implied_by,
 }
 import ./rules/refusal
 import ./rules/renames { Renames }
@@ -51,7 +53,8 @@ pub type Rules {
 
 // A set of labels that some rules have accepted.
 pub type LabelSet {
-  // Every label in the set, and why it's there. The chosen ones come first, oldest first.
+  // Every label in the set, and why it's there. The chosen ones come first, oldest first, and
+  // those that only defaults bring come last.
   pub readonly reasons: Reasons,
   choices: Set<Text>,
 }
@@ -69,6 +72,8 @@ LabelSet is Equal {
     @choices == other.choices
       and has_supports_of(@reasons, other.reasons)
       and has_supports_of(other.reasons, @reasons)
+      and has_defaults_of(@reasons, other.reasons)
+      and has_defaults_of(other.reasons, @reasons)
   }
 }
 
@@ -78,7 +83,7 @@ pub fn LabelSet.has(self, label: Str) -> Bool {
   @reasons.has(label)
 }
 
-// Returns every label, whether it's chosen or implied. These are the ones to show and search.
+// Returns every label, whatever its reason. These are the ones to show and search.
 pub fn LabelSet.labels(self) -> List<Text> {
   claim every label: Text { result.has(label) == @reasons.has(label) }
 
@@ -118,10 +123,10 @@ pub fn Rules.check(self, chosen: [Text]) -> LabelSet fails Refusal {
   }
 
   choices = @renames.current_set(chosen)
-  labels = explain(@implications, choices)
+  var labels = explain(@implications, choices)
   prove every label: Text { labels.has(label) == @follows_from(chosen, label) }
 
-  @groups.check(labels)
+  @complete(edit labels, removed: Set())
   LabelSet { reasons: labels, choices }
 }
 

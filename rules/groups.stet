@@ -161,29 +161,10 @@ pub fn Groups.holders(self, labels: Reasons) -> Map<GroupId, Text> fails Conflic
   holders
 }
 
-// Refuses labels that include two from one group, or none from a required one.
-pub fn Groups.check(self, labels: Reasons) fails Refusal {
-  claim succeeds == (@has_no_rivals(labels) and @has_all_required(labels))
-  claim succeeds or fails :conflict(_) or fails :missing(_, _)
-  claim if fails :conflict(conflict) {
-    not @has_no_rivals(labels) and @is_conflict_in(labels, conflict)
-  }
-
-  claim if fails :missing(name, options) {
-    @has_no_rivals(labels)
-      and @require_one_of(name, options)
-      and every label in options { not labels.has(label) }
-  }
-
-  holders = @holders(labels) catch conflict { fail :conflict(conflict) }
+// Refuses a set if a required group has no holder.
+pub fn Groups.check_required(self, holders: Map<GroupId, Text>) fails Refusal {
   for id in @required {
     if not holders.has(id) { fail :missing(@all[id].name, @all[id].labels.keys()) }
-  }
-
-  prove every id, group in @all {
-    if group.is_required {
-      @required.has(id) and holders.get(id) is some(label) and labels.has(label) and @has(id, label)
-    }
   }
 }
 

@@ -2,17 +2,28 @@
 
 import ./implications { Implications }
 
-// Why a label is in a set. It may be both chosen and implied.
+// Why a label is in a set. It may be implied as well as being a choice or a default.
 pub data Reason {
   is_chosen: Bool = false,
   // The other chosen labels that imply it, directly or not, in the order that they were chosen.
   implied_by: List<Text> = [],
+  // The group that took it as its default.
+  default_for: Text? = none,
+  // The other defaults in use that imply it, directly or not, in the order that they were taken.
+  implied_by_defaults: List<Text> = [],
 }
 
 Reason is Shown {
   fn text(self) -> Text {
-    if @implied_by.is_empty() { return "chosen" }
-    "{if @is_chosen { "chosen, and " } else { "" }}implied by {@implied_by.join(", ")}"
+    var parts = List<Text>()
+    if @is_chosen { parts.push("chosen") }
+    if @default_for is some(group) { parts.push("default for {group}") }
+    if not @implied_by.is_empty() { parts.push("implied by {@implied_by.join(", ")}") }
+    if not @implied_by_defaults.is_empty() {
+      parts.push("implied by default {@implied_by_defaults.join(", ")}")
+    }
+
+    parts.join(", and ")
   }
 }
 
@@ -93,6 +104,23 @@ fn add_support(edit reasons: Reasons, source: Str, consequences: Set<Text>) {
   }
 }
 
+// Adds the default that a group takes, along with all that it implies.
+pub fn add_default(edit reasons: Reasons, group: Str, source: Str, consequences: Set<Text>) {
+  reasons[source] = Reason { default_for: group }
+  for label in consequences {
+    if label != source {
+      reasons.get_or_insert(label, Reason {}).implied_by_defaults.push(source)
+    }
+  }
+}
+
+// Returns the groups whose default in use is this label or implies it, in the order that they were
+// filled. The label's own group is first, since a group never takes a label that's already there.
+pub fn groups_bringing(reasons: Reasons, label: Str) -> List<Text> {
+  sources: List<Text> = [label] + reasons[label].implied_by_defaults
+  sources.filter_map(source => reasons[source].default_for)
+}
+
 // Whether each choice that implies one of their labels is said to imply it among ours too.
 pub fn has_supports_of(ours: Reasons, theirs: Reasons) -> Bool {
   claim result == every label: Text {
@@ -104,6 +132,17 @@ pub fn has_supports_of(ours: Reasons, theirs: Reasons) -> Bool {
   theirs.all((label, reason) => {
     supports = if ours.get(label) is some(own) { Set.of(own.implied_by) } else { Set<Text>() }
     reason.implied_by.all(source => supports.has(source))
+  })
+}
+
+// Whether all that their reasons say about defaults is said by ours too.
+pub fn has_defaults_of(ours: Reasons, theirs: Reasons) -> Bool {
+  theirs.all((label, reason) => {
+    if reason.default_for is none and reason.implied_by_defaults.is_empty() { return true }
+    own = ours.get(label) else return false
+    supports = Set.of(own.implied_by_defaults)
+    (reason.default_for is none or reason.default_for == own.default_for)
+      and reason.implied_by_defaults.all(source => supports.has(source))
   })
 }
 

@@ -11,6 +11,8 @@ pub type Refusal =
   | still_implied(label: Text, by: List<Text>)
   // One edit both adds and removes a label, perhaps under different names.
   | added_and_removed(label: Text)
+  // No choice implies a removed label, but the defaults of these groups would put it in the set.
+  | comes_with_default(label: Text, groups: List<Text>)
 
 // If an edit's additions bring in just one of the rivals, that one is `second`. The reason for a
 // rival that they bring in names only additions.
@@ -26,6 +28,7 @@ Refusal is Shown {
       :missing(group, options) => "{group} needs one of {options.join(", ")}"
       :still_implied(label, by) => "{label} is still implied by {by.join(", ")}"
       :added_and_removed(label) => "{label} is both added and removed"
+      :comes_with_default(label, groups) => "{label} comes with the default for {groups.join(", ")}"
     }
   }
 }

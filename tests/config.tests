@@ -8,3 +8,8 @@ test "a program can read its rules from JSON" {
   rules = Rules.new(json.decode<Config>(text).rules)
   expect rules.apply(["c"], add: ["a"]).set.labels() == ["a", "b"]
 }
+
+test "defaults can be read from JSON too" {
+  text = `{"rules": [{"defaults": ["g", ["b"]]}, {"exactly_one": ["g", ["a", "b"], "refuse"]}]}`
+  expect Rules.new(json.decode<Config>(text).rules).check([]).labels() == ["b"]
+}

@@ -1,4 +1,4 @@
-import labelsets { Rules }
+import labelsets { LabelSet, Rule, Rules }
 
 fn pets() -> Rules {
   Rules.new([:implies("cat", "mammal"), :implies("dog", "mammal")])
@@ -28,4 +28,20 @@ test "sets differ if a label or a reason does" {
 test "the same choices make different sets if other rules give them other labels" {
   (with_mammal, without) = (pets().check(["cat"]), Rules.new([]).check(["cat"]))
   expect with_mammal != without and without != with_mammal
+}
+
+fn only_option(group: Text, label: Text) -> List<Rule> {
+  [:exactly_one(group, [label], :refuse), :defaults(group, [label])]
+}
+
+fn filled_by(declared: [Rule]) -> LabelSet { Rules.new(declared).check([]) }
+
+test "equal sets agree on their defaults, whatever order those were taken in" {
+  (cat, dog) = (only_option("indoor", "cat"), only_option("outdoor", "dog"))
+  links: List<Rule> = [:implies("cat", "mammal"), :implies("dog", "mammal")]
+  set = filled_by(cat + dog + links)
+  expect set == filled_by(dog + cat + links)
+
+  other = filled_by(each(cat + dog + links[..1], cat + only_option("guard", "dog") + links))
+  expect set.labels() == other.labels() and set != other and other != set
 }
