@@ -78,6 +78,31 @@ fn Model.unfilled(self, labels: [Text]) -> List<Group> {
   @groups().filter(group => group.is_required and not labels.any(label => group.labels.has(label)))
 }
 
+data Taken { group: Text, label: Text }
+
+// Returns the defaults that come into use with these choices, in order.
+fn Model.defaults_taken(self, chosen: [Text]) -> List<Taken> {
+  var taken = List<Taken>()
+  for rule in @declared {
+    :defaults(name, given) = rule else continue
+    so_far = @closure(chosen + taken.map(earlier => earlier.label))
+    if not @unfilled(so_far).any(group => group.name == name) { continue }
+
+    fitting = @all_current(given).filter(label => {
+      brought = @closure([label])
+      @clashes(brought, so_far + brought).is_empty()
+    })
+
+    if fitting.first() is some(label) { taken.push(Taken { group: name, label }) }
+  }
+
+  taken
+}
+
+fn Model.bringing(self, taken: [Taken], label: Str) -> List<Taken> {
+  taken.filter(source => @closure([source.label]).has(label))
+}
+
 // Returns every true report of the incoming labels displacing this choice.
 fn Model.displacements(self, choice: Text, incoming: [Text]) -> List<Displaced> {
   incoming.flat_map(by => {
@@ -172,10 +197,21 @@ fn Model.other_conflicts(self, kept: [Text], added: [Text], chosen: [Text]) -> L
 }
 
 // These are in the order that NOTES.md gives.
-type Fault = added_and_removed | rival_additions | still_implied | other_conflict | missing
+type Fault =
+  | added_and_removed
+  | rival_additions
+  | still_implied
+  | other_conflict
+  | comes_with_default
+  | missing
 
 // What an edit should leave, and all of its faults in order, each with the refusal that reports it.
-data Prediction { chosen: List<Text>, displaced: List<Text>, faults: List<(Fault, Refusal)> }
+data Prediction {
+  chosen: List<Text>,
+  displaced: List<Text>,
+  taken: List<Taken>,
+  faults: List<(Fault, Refusal)>,
+}
 
 fn Model.predict(self, before: [Text], add: [Text], remove: [Text]) -> Prediction {
   (added, removed) = (@all_current(add), @all_current(remove))
@@ -183,13 +219,18 @@ fn Model.predict(self, before: [Text], add: [Text], remove: [Text]) -> Predictio
   incoming = @closure(added)
   displaced = kept.filter(label => not @displacements(label, incoming).is_empty())
   chosen = @all_current(kept.filter(label => not displaced.has(label)) + added)
-  labels = @closure(chosen)
+  settled = @closure(chosen)
+  taken = @defaults_taken(chosen)
+  labels = @closure(chosen + taken.map(source => source.label))
 
   var faults = List<(Fault, Refusal)>()
   for label in removed {
     if added.has(label) { faults.push((:added_and_removed, :added_and_removed(label))) }
-    if labels.has(label) {
+    if settled.has(label) {
       faults.push((:still_implied, :still_implied(label, @supports(chosen, label))))
+    } else if labels.has(label) {
+      groups = @bringing(taken, label).map(source => source.group)
+      faults.push((:comes_with_default, :comes_with_default(label, groups)))
     }
   }
 
@@ -202,15 +243,25 @@ fn Model.predict(self, before: [Text], add: [Text], remove: [Text]) -> Predictio
   }
 
   for group in @unfilled(labels) { faults.push((:missing, :missing(group.name, group.labels))) }
-  Prediction { chosen, displaced, faults: faults.sorted_by(((fault, _)) => Int(fault)) }
+  Prediction { chosen, displaced, taken, faults: faults.sorted_by(((fault, _)) => Int(fault)) }
 }
 
 fn Model.expect_set(self, set: LabelSet, predicted: Prediction) {
   expect predicted.faults == [] and set.chosen() == predicted.chosen
   expect set.labels().first_items(predicted.chosen.size) == predicted.chosen
-  expect set.labels().sorted() == @closure(predicted.chosen).sorted()
+
+  settled = @closure(predicted.chosen)
+  expect set.labels().first_items(settled.size).sorted() == settled.sorted()
+  expect set.labels().sorted()
+    == @closure(settled + predicted.taken.map(source => source.label)).sorted()
   for label, reason in set.reasons {
-    expect reason.implied_by == @supports(predicted.chosen, label)
+    sources = @bringing(predicted.taken, label)
+    expect reason == Reason {
+      is_chosen: predicted.chosen.has(label),
+      implied_by: @supports(predicted.chosen, label),
+      default_for: sources.first_where(source => source.label == label)?.group,
+      implied_by_defaults: sources.map(source => source.label).filter(source => source != label),
+    }
   }
 }
 
@@ -228,6 +279,27 @@ fn Prediction.endings(self) -> List<Text> {
   }
 
   endings
+}
+
+// Checks some random choices, and then edits them a dozen times. Counts how the edits ended.
+fn Model.compare_calls(self, rules: Rules, edit rng: random.Rng, edit endings: Map<Text, Int>) {
+  // These needn't make a valid set, as if they'd been saved under other rules.
+  var chosen = some_names(edit rng, 0, 3)
+  predicted = @predict(chosen, [], [])
+  @expect_set(rules.check(chosen), predicted) catch refusal { predicted.expect_refusal(refusal) }
+
+  for _ in 0..12 {
+    for ending in @compare_edit(rules, edit chosen, edit rng) { endings.increment(ending) }
+  }
+}
+
+// Each way that an edit can end came up often, and each kind of fault met every later kind.
+fn expect_all_endings(endings: Map<Text, Int>, faults: [Fault]) {
+  expect endings["accepted"] >= 300 and endings["displaced"] >= 300
+  for at, fault in faults {
+    expect endings[fault.name] >= 300
+    for later in faults[at + 1..] { expect endings.has("{fault.name} before {later.name}") }
+  }
 }
 
 // Makes one random edit with both the package and the model. Returns words for how it ended.
@@ -254,6 +326,7 @@ fn Model.compare_edit(
   expect outcome.renamed == @renamed(chosen + add + remove)
 
   chosen = outcome.set.chosen()
+  expect rules.check(chosen) == outcome.set
   if outcome.displaced.is_empty() { ["accepted"] } else { ["displaced"] }
 }
 
@@ -289,25 +362,75 @@ test "checks, edits and unusable labels all agree with the model" {
 
     expect not model.has_bad_rule()
     model.expect_unusable(rules.unusable(), among: names)
+    model.compare_calls(rules, edit rng, edit endings)
+  }
 
-    // These needn't make a valid set, as if they'd been saved under other rules.
-    var chosen = some_names(edit rng, 0, 3)
-    predicted = model.predict(chosen, [], [])
-    model.expect_set(rules.check(chosen), predicted) catch refusal {
-      predicted.expect_refusal(refusal)
-    }
+  expect_all_endings(endings, Fault.all.filter(fault => fault != :comes_with_default))
+}
 
-    for _ in 0..12 {
-      for ending in model.compare_edit(rules, edit chosen, edit rng) { endings.increment(ending) }
+// Returns some random rules, and up to three required groups with defaults, in any order.
+fn rules_with_defaults(edit rng: random.Rng) -> List<Rule> {
+  count = rng.below(8)
+  var declared = List.filled_by(count, number => any_rule(edit rng, number))
+  for number in 0..=rng.below(3) {
+    var options = some_names(edit rng, 1, 3)
+    declared.push(:exactly_one("filled{number}", options, Policy.all[rng.below(Policy.all.size)]))
+    rng.shuffle(edit options)
+    declared.push(:defaults("filled{number}", options[rng.below(options.size)..]))
+  }
+
+  rng.shuffle(edit declared)
+  declared
+}
+
+test "rules with defaults agree with the model" {
+  set_time_limit(120s)
+
+  var endings = Map<Text, Int>()
+  for seed in 0..2000 {
+    var rng = random.new(seed)
+    model = Model { declared: rules_with_defaults(edit rng) }
+    if model.has_bad_rule() { continue }
+
+    rules = Rules.new(model.declared)
+    model.expect_unusable(rules.unusable(), among: names)
+    model.compare_calls(rules, edit rng, edit endings)
+  }
+
+  expect_all_endings(endings, Fault.all)
+}
+
+// Writes out every part of an edit's answer, in order. Returns none if a group is missing.
+fn answer(rules: Rules, chosen: [Text], add: [Text], remove: [Text]) -> Text? {
+  outcome = rules.apply(chosen, add, remove) catch refusal {
+    return if refusal is :missing(_, _) { none } else { "{refusal}" }
+  }
+
+  "{outcome.set.reasons} {outcome.set.chosen()} {outcome.displaced} {outcome.renamed}"
+}
+
+test "defaults change no answer but a missing group" {
+  set_time_limit(120s)
+
+  var compared = 0
+  for seed in 0..2000 {
+    var rng = random.new(seed)
+    declared = rules_with_defaults(edit rng)
+    plain = Rules.new(declared.filter(rule => rule is not :defaults(_, _))) catch _ { continue }
+    rules = Rules.new(declared)
+    expect rules.unusable() == plain.unusable()
+
+    for _ in 0..16 {
+      chosen = some_names(edit rng, 0, 3)
+      add = some_names(edit rng, 0, 2)
+      remove = some_names(edit rng, 0, 2)
+      expected = answer(plain, chosen, add, remove) else continue
+      expect answer(rules, chosen, add, remove) == expected
+      compared += 1
     }
   }
 
-  // Each way that an edit can end came up often, and each kind of fault met every later kind.
-  expect endings["accepted"] >= 300 and endings["displaced"] >= 300
-  for at, fault in Fault.all {
-    expect endings[fault.name] >= 300
-    for later in Fault.all[at + 1..] { expect endings.has("{fault.name} before {later.name}") }
-  }
+  expect compared >= 10_000
 }
 
 // The rules above seldom have enough exclusions to rule out a group of several options.
