@@ -21,8 +21,8 @@ import ./rules/defaults { Defaults, read_defaults }
 import ./rules/groups { Group, GroupId, Groups }
 import ./rules/implications { Implications }
 import ./rules/reasons {
-  Reasons, add_default, explain, explains, groups_bringing, has_all_implied, has_defaults_of,
-  has_supports_of, is_chosen, is_implied_by,
+  Reasons, add_default, explain, explains, groups_bringing, has_all_implied, has_supports_of,
+  is_chosen, is_implied_by,
 }
 import ./rules/refusal
 import ./rules/renames { Renames }
@@ -72,8 +72,6 @@ LabelSet is Equal {
     @choices == other.choices
       and has_supports_of(@reasons, other.reasons)
       and has_supports_of(other.reasons, @reasons)
-      and has_defaults_of(@reasons, other.reasons)
-      and has_defaults_of(other.reasons, @reasons)
   }
 }
 

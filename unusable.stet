@@ -33,9 +33,9 @@ pub fn Rules.unusable(self) -> List<Unusable> {
 
   backward = @implications.reversed()
   conflicts = @own_conflicts(backward)
+  ruling_out = @groups_ruled_out(backward, conflicts)
   @in_declared_order(conflicts)
-    + @groups_ruled_out(backward, conflicts)
-      .map((label, group) => Unusable { label, cause: :rules_out(group) })
+    + ruling_out.map((label, group) => Unusable { label, cause: :rules_out(group) })
 }
 
 // Finds the labels that imply one of their own rivals, or two labels that exclude each other.
@@ -64,10 +64,10 @@ fn Rules.own_conflicts(self, backward: Implications) -> Map<Text, Conflict> {
   conflicts
 }
 
-fn Rules.in_declared_order(self, conflicts: Map<Text, Conflict>) -> List<Unusable> {
+fn Rules.in_declared_order(self, take conflicts: Map<Text, Conflict>) -> List<Unusable> {
   proved require @are_all_own_conflicts(conflicts)
   claim every label: Text {
-    result.any(found => found.label == label) == conflicts.has(label)
+    result.any(found => found.label == label) == (old conflicts).has(label)
   }
 
   claim every found in result { @is_true(found) }
@@ -80,7 +80,10 @@ fn Rules.in_declared_order(self, conflicts: Map<Text, Conflict>) -> List<Unusabl
     implications.only_sources_lead_on(@implications, label)
   }
 
-  sources.filter_map(label => Unusable { label, cause: :conflict(try conflicts.get(label)) })
+  sources.filter_map(label => Unusable {
+    label,
+    cause: :conflict(try conflicts.swap_remove(label)),
+  })
 }
 
 // Gives a conflict to each label that leads to two of this group's, unless it has one already.

@@ -35,6 +35,8 @@ pub fn Implications.sources(self) -> List<Text> {
   @direct.keys()
 }
 
+pub fn Implications.is_source(self, label: Str) -> Bool { @direct.has(label) }
+
 // Returns a label and all that it implies, nearest first.
 pub fn Implications.consequences(self, start: Str) -> Set<Text> {
   claim every label: Text { result.has(label) == @leads_to(start, label) }

@@ -15,15 +15,24 @@ pub data Reason {
 
 Reason is Shown {
   fn text(self) -> Text {
-    var parts = List<Text>()
-    if @is_chosen { parts.push("chosen") }
-    if @default_for is some(group) { parts.push("default for {group}") }
-    if not @implied_by.is_empty() { parts.push("implied by {@implied_by.join(", ")}") }
+    var shown = ""
+    if @is_chosen { add_part(edit shown, "chosen", []) }
+    if @default_for is some(group) { add_part(edit shown, "default for", [group]) }
+    if not @implied_by.is_empty() { add_part(edit shown, "implied by", @implied_by) }
     if not @implied_by_defaults.is_empty() {
-      parts.push("implied by default {@implied_by_defaults.join(", ")}")
+      add_part(edit shown, "implied by default", @implied_by_defaults)
     }
 
-    parts.join(", and ")
+    shown
+  }
+}
+
+fn add_part(edit shown: Text, words: Str, names: [Text]) {
+  if not shown.is_empty() { shown.add(", and ") }
+  shown.add(words)
+  for at, name in names {
+    shown.add(if at == 0 { " " } else { ", " })
+    shown.add(name)
   }
 }
 
@@ -42,6 +51,7 @@ pub fn explain(implications: Implications, chosen: Set<Text>) -> Reasons {
   claim every label, _ in result { chosen.has(label) or implications.is_implied(label) }
 
   var reasons = Reasons()
+  reasons.reserve(chosen.size)
   for label in chosen {
     invariant every _, reason in reasons { reason.is_chosen and reason.implied_by.size == 0 }
 
@@ -60,7 +70,9 @@ pub fn explain(implications: Implications, chosen: Set<Text>) -> Reasons {
       }
     }
 
-    add_support(edit reasons, source, implications.consequences(source))
+    if implications.is_source(source) {
+      add_support(edit reasons, source, implications.consequences(source).into_list())
+    }
   }
 
   prove every label, reason in reasons {
@@ -74,32 +86,33 @@ pub fn explain(implications: Implications, chosen: Set<Text>) -> Reasons {
   reasons
 }
 
-fn add_support(edit reasons: Reasons, source: Str, consequences: Set<Text>) {
-  claim every label, _ in reasons { (old reasons).has(label) or consequences.has(label) }
+fn add_support(edit reasons: Reasons, source: Str, take consequences: List<Text>) {
+  claim every label, _ in reasons { (old reasons).has(label) or (old consequences).has(label) }
   claim if all_have_reasons(old reasons) { all_have_reasons(reasons) }
   claim every label: Text { is_chosen(reasons, label) == is_chosen(old reasons, label) }
   claim every label: Text {
     every other: Text {
       is_implied_by(reasons, label, other)
         == (is_implied_by(old reasons, label, other)
-          or (other == source and other != label and consequences.has(label)))
+          or (other == source and other != label and (old consequences).has(label)))
     }
   }
 
-  for label in consequences {
+  if consequences.size > reasons.size { reasons.reserve(consequences.size - reasons.size) }
+  for at, label in take consequences {
     invariant every held: Text {
       every other: Text {
         is_implied_by(reasons, held, other)
           == (is_implied_by(old reasons, held, other)
-            or (other == source
-              and other != held
-              and consequences.has(held)
-              and not _rest.has(held)))
+            or (other == source and other != held and (old consequences)[..at].has(held)))
       }
     }
 
-    if label != source {
-      reasons.get_or_insert(label, Reason {}).implied_by.push(source)
+    if label == source { continue }
+    if edit reasons.get(label) is some(reason) {
+      reason.implied_by.push(source)
+    } else {
+      reasons.put(label, Reason { implied_by: [source] })
     }
   }
 }
@@ -121,29 +134,29 @@ pub fn groups_bringing(reasons: Reasons, label: Str) -> List<Text> {
   sources.filter_map(source => reasons[source].default_for)
 }
 
-// Whether each choice that implies one of their labels is said to imply it among ours too.
+// Whether we have each of their labels, as the default of the same group, and implied by each of
+// the same choices and defaults.
 pub fn has_supports_of(ours: Reasons, theirs: Reasons) -> Bool {
-  claim result == every label: Text {
-    every source: Text {
-      if is_implied_by(theirs, label, source) { is_implied_by(ours, label, source) }
-    }
+  claim result == every label, reason in theirs {
+    ours.get(label) is some(own)
+      and own.default_for == reason.default_for
+      and (every source in reason.implied_by { own.implied_by.has(source) })
+      and every source in reason.implied_by_defaults { own.implied_by_defaults.has(source) }
   }
 
   theirs.all((label, reason) => {
-    supports = if ours.get(label) is some(own) { Set.of(own.implied_by) } else { Set<Text>() }
-    reason.implied_by.all(source => supports.has(source))
+    ours.get(label) is some(own)
+      and own.default_for == reason.default_for
+      and has_all(own.implied_by, reason.implied_by)
+      and has_all(own.implied_by_defaults, reason.implied_by_defaults)
   })
 }
 
-// Whether all that their reasons say about defaults is said by ours too.
-pub fn has_defaults_of(ours: Reasons, theirs: Reasons) -> Bool {
-  theirs.all((label, reason) => {
-    if reason.default_for is none and reason.implied_by_defaults.is_empty() { return true }
-    own = ours.get(label) else return false
-    supports = Set.of(own.implied_by_defaults)
-    (reason.default_for is none or reason.default_for == own.default_for)
-      and reason.implied_by_defaults.all(source => supports.has(source))
-  })
+fn has_all(ours: [Text], theirs: [Text]) -> Bool {
+  if ours == theirs { return true }
+
+  sources = Set.of(ours)
+  theirs.all(source => sources.has(source))
 }
 
 spec fn all_have_reasons(reasons: Reasons) -> Bool {
