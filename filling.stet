@@ -17,29 +17,29 @@ fn Rules.complete(self, edit labels: Reasons, removed: Set<Text>) fails Refusal 
 }
 
 // `holders` has the label that each group holds, and is kept up to date.
-fn Rules.fill(self, edit labels: Reasons, edit holders: Map<GroupId, Text>) {
+fn Rules.fill(self, edit labels: Reasons, edit holders: Holders) {
+  var clashes = Clashes()
   for offered in @defaults {
     if holders.has(offered.group) { continue }
 
-    for label in offered.labels {
-      consequences = @implications.consequences(label)
-      places = @places_for(consequences, labels, holders) else continue
-      for id, holder in places { holders[id] = holder }
-      add_default(edit labels, @groups.all[offered.group].name, label, consequences)
-      break
-    }
+    label = @first_that_fits(offered.labels, labels, holders, edit clashes) else continue
+    consequences = @implications.consequences(label)
+    @groups.add_holders(edit holders, consequences.filter(brought => not labels.has(brought)))
+    add_default(edit labels, @groups.all[offered.group].name, label, consequences)
   }
 }
 
-// Returns the groups that these labels would fill, each with its new holder. Returns none if they'd
-// give the set two rivals.
-fn Rules.places_for(
+fn Rules.first_that_fits(
   self,
-  incoming: Set<Text>,
+  offered: [Text],
   labels: Reasons,
-  holders: Map<GroupId, Text>,
-) -> Map<GroupId, Text>? {
-  newcomers = incoming.keys().filter(label => not labels.has(label))
-  if newcomers.any(label => @groups.of(label).any(id => holders.has(id))) { return none }
-  @groups.holders(Map.of(newcomers, label => (label, Reason {}))) catch _ { return none }
+  holders: Holders,
+  edit clashes: Clashes,
+) -> Text? {
+  for label in offered {
+    newcomers = @implications.consequences(label).filter(brought => not labels.has(brought))
+    if not clashes.find(@groups, holders, newcomers) { return label }
+  }
+
+  none
 }

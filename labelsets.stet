@@ -16,9 +16,10 @@ part proofs/required
 part required
 part unusable
 
+import ./rules/clashes { Clashes }
 import ./rules/contests { Contest, Contests }
 import ./rules/defaults { Defaults, read_defaults }
-import ./rules/groups { Group, GroupId, Groups }
+import ./rules/groups { Group, GroupId, Groups, Holders }
 import ./rules/implications { Implications }
 import ./rules/reasons {
   Reasons, add_default, explain, explains, groups_bringing, has_all_implied, has_supports_of,

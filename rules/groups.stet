@@ -1,6 +1,6 @@
 // Groups of labels that exclude each other. A label may be in several.
 
-import ./reasons { Reasons }
+import ./reasons { Reason, Reasons }
 import ./refusal { Conflict, Refusal, Rival }
 import ./rule { Policy }
 
@@ -8,6 +8,9 @@ pub data Group { name: Text, labels: Set<Text>, is_required: Bool, policy: Polic
 
 // A group's position in `Groups.all`.
 pub type GroupId = Size
+
+// The one label that each group has in some set, for the groups that have any.
+pub type Holders = Map<GroupId, Text>
 
 // The two indexes let a check skip the groups that have nothing to do with its set.
 pub type Groups {
@@ -119,7 +122,7 @@ pub fn Groups.by_hub(self) -> Map<Text, List<GroupId>> {
 }
 
 // Returns the one label that each group has among these, for the groups that have any.
-pub fn Groups.holders(self, labels: Reasons) -> Map<GroupId, Text> fails Conflict {
+pub fn Groups.holders(self, labels: Reasons) -> Holders fails Conflict {
   claim succeeds == @has_no_rivals(labels)
   claim if fails conflict { @is_conflict_in(labels, conflict) }
   claim if succeeds {
@@ -161,8 +164,15 @@ pub fn Groups.holders(self, labels: Reasons) -> Map<GroupId, Text> fails Conflic
   holders
 }
 
+// Makes each of these labels the holder of all its groups.
+pub fn Groups.add_holders(self, edit holders: Holders, labels: Set<Text>) {
+  for label in labels {
+    for id in @of(label) { holders[id] = label }
+  }
+}
+
 // Refuses a set if a required group has no holder.
-pub fn Groups.check_required(self, holders: Map<GroupId, Text>) fails Refusal {
+pub fn Groups.check_required(self, holders: Holders) fails Refusal {
   for id in @required {
     if not holders.has(id) { fail :missing(@all[id].name, @all[id].labels.keys()) }
   }

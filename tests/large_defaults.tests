@@ -1,0 +1,53 @@
+// Fills so many groups that a quadratic step would run out of time.
+
+import labelsets { Rule, Rules }
+
+const count = 50_000
+
+fn numbered(prefix: Str) -> List<Text> { List.filled_by(count, n => "{prefix}{n}") }
+
+// Each group's first default implies a hub, which has very many rivals, and a label of its own.
+fn many_groups(more: [Rule] = []) -> Rules {
+  var declared = List<Rule>()
+  for n in 0..count {
+    declared.extend([
+      :exactly_one("group{n}", ["first{n}", "second{n}"], :refuse),
+      :defaults("group{n}", ["first{n}", "second{n}"]),
+      :implies("first{n}", "hub"),
+      :implies("first{n}", "own{n}"),
+      :excludes("hub", "rival{n}", :refuse),
+      :excludes("own{n}", "spoiler", :refuse),
+    ])
+  }
+
+  Rules.new(declared + more)
+}
+
+test "very many defaults can imply a label that has very many rivals" {
+  rules = many_groups()
+  set = rules.apply([], add: ["bug"]).set
+  expect set.reasons["hub"].implied_by_defaults == numbered("first")
+  expect rules.check(set.chosen()) == set
+  expect rules.apply([], remove: ["hub"]) fails :comes_with_default("hub", groups)
+    and groups == numbered("group")
+}
+
+test "very many defaults can be kept out by one choice" {
+  choice: Text = each("rival{count - 1}", "spoiler")
+  expect many_groups().check([choice]).labels() == [choice] + numbered("second")
+}
+
+test "very many defaults can clash by themselves, through labels that have very many rivals" {
+  links = List.filled_by(count, n => Rule.implies("first{n}", "rival{n}"))
+  second_hub = List.filled_by(count, n => Rule.implies("first{n}", "other hub"))
+    + List.filled_by(count, n => Rule.excludes("other hub", "rival{n}", :refuse))
+    + [Rule.excludes("hub", "other hub", :refuse)]
+  expect many_groups(each(links, second_hub)).check([]).labels() == numbered("second")
+}
+
+test "one group can have very many defaults" {
+  options = numbered("option")
+  pairs = options[..count - 1].map(option => Rule.excludes(option, "spoiler", :refuse))
+  rules = Rules.new(pairs + [:exactly_one("all", options, :refuse), :defaults("all", options)])
+  expect rules.check(["spoiler"]).labels() == ["spoiler", "option{count - 1}"]
+}
