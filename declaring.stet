@@ -7,6 +7,9 @@ pub fn Rules.new(declared: [Rule]) -> Rules fails BadRule {
   claim if succeeds { result.renames.match_rules(declared) }
   claim if succeeds { result.has_implications_of(declared) }
   claim if succeeds { result.has_groups_of(declared) }
+  claim if succeeds {
+    defaults.match_rules(result.defaults, declared, result.renames, result.groups)
+  }
 
   // Rules are refused just when they have a mistake, and for one that they have.
   claim if succeeds {
@@ -25,6 +28,7 @@ pub fn Rules.new(declared: [Rule]) -> Rules fails BadRule {
   }
 
   for rule in declared { rules.declare(rule) }
+  proof required_groups_agree(rules, declared)
   rules.defaults = read_defaults(declared, rules.renames, rules.groups)
 
   rules

@@ -10,6 +10,7 @@ part editing
 part filling
 part harms
 part meaning
+part proofs/declaring
 part proofs/editing
 part proofs/harms
 part proofs/required
@@ -51,6 +52,7 @@ pub type Rules {
     if @implications.is_implied(label) { @renames.current(label) == label }
   }
   claim use_current_names(@renames, @implications, @groups)
+  claim defaults.are_options(@defaults, @groups)
 
 // A set of labels that some rules have accepted.
 pub type LabelSet {

@@ -62,6 +62,13 @@ pub fn Groups.of(self, label: Str) -> [GroupId] {
 
 // Leaves out the other groups, since an `excludes` may share a required group's name.
 pub fn Groups.required_by_name(self) -> Map<Text, GroupId> {
+  claim every name, id in result { @is_required_as(id, name) }
+  claim every id: GroupId {
+    every name: Text {
+      if @is_required_as(id, name) { result.has(name) }
+    }
+  }
+
   Map.of(@required, id => (@all[id].name, id))
 }
 
@@ -184,6 +191,10 @@ pub spec fn is_listed(by_label: Map<Text, List<GroupId>>, label: Str, id: GroupI
 
 pub spec fn Groups.has(self, id: Int, label: Str) -> Bool {
   0 <= id < @all.size and @all[id].labels.has(label)
+}
+
+pub spec fn Groups.is_required_as(self, id: GroupId, name: Str) -> Bool {
+  id < @all.size and @all[id].is_required and @all[id].name == name
 }
 
 pub spec fn Groups.are_rivals(self, a: Str, b: Str) -> Bool {
