@@ -1,7 +1,11 @@
 # Notes
 
 ## Open questions
-None.
+- Should a group that refuses take its default when another group displaces its choice? Say that
+  `closed` is chosen, and adding `reopened` displaces it through an `:excludes`. `status` is then empty,
+  and takes `open`, though adding `open` in the same edit would be refused. Before defaults, no new label
+  could get into `status` that way. For now the edit is accepted and `closed` is reported as displaced,
+  since policies look only at choices.
 
 ## What must always hold
 1. An accepted set has everything that its labels imply.

@@ -17,6 +17,7 @@ pub fn Rules.apply(self, chosen: [Text], add: [Text] = [], remove: [Text] = []) 
     some(:added_and_removed) => fails :added_and_removed(_)
     some(:rival_additions | :other_conflict) => fails :conflict(_)
     some(:still_implied) => fails :still_implied(_, _)
+    some(:comes_with_default) => fails :comes_with_default(_, _)
     some(:missing) => fails :missing(_, _)
   }
 
@@ -66,11 +67,17 @@ pub fn Rules.apply(self, chosen: [Text], add: [Text] = [], remove: [Text] = []) 
     }
   }
 
+  // If no choice is to blame, it names exactly the groups whose defaults would bring the label.
+  claim if fails :comes_with_default(label, groups) {
+    asked.removes(label) and @are_groups_bringing(groups, @defaults_taken(asked.choices()), label)
+  }
+
   // Every other refusal is true of the edit too.
   claim if fails :added_and_removed(label) { asked.adds(label) and asked.removes(label) }
   claim if fails :conflict(conflict) { asked.has_conflict(conflict) }
   claim if fails :missing(group, options) {
-    @groups.require_one_of(group, options) and every label in options { not asked.leaves(label) }
+    @groups.require_one_of(group, options)
+      and every label in options { not asked.ends_up_with(label) }
   }
 
   added = @renames.current_set(add)
@@ -98,7 +105,7 @@ pub fn Rules.apply(self, chosen: [Text], add: [Text] = [], remove: [Text] = []) 
   remaining = kept.filter(label => not displaced.has(label)).union(added)
   prove every label: Text { remaining.has(label) == asked.chooses(label) }
 
-  var labels = explain(@implications, remaining)
+  labels = explain(@implications, remaining)
   proof results_agree(asked, labels)
   proof blocks_agree(asked, contested, labels)
   proof contest_reports_agree(asked, contested, labels)
@@ -107,9 +114,9 @@ pub fn Rules.apply(self, chosen: [Text], add: [Text] = [], remove: [Text] = []) 
   // A removal that fails may leave a conflict too, so it's reported first, as the cause.
   check_removed(labels, removed)
   contested.check(@groups, labels)
-  @complete(edit labels, removed)
+  proof filling_agrees(asked, remaining)
   Outcome {
-    set: LabelSet { reasons: labels, choices: remaining },
+    set: @complete(remaining, labels, removed),
     displaced: displaced.values(),
     renamed: @renames.retired_among(chosen + add + remove),
   }

@@ -2,30 +2,84 @@
 
 part of labelsets
 
-// Turns the labels that some choices give into a whole set, or says why they make none. No choice
-// may give a label that's in `removed`.
-fn Rules.complete(self, edit labels: Reasons, removed: Set<Text>) fails Refusal {
+// Turns the labels that some choices give into a whole set, or says why they make none.
+fn Rules.complete(
+  self,
+  take choices: Set<Text>,
+  take labels: Reasons,
+  removed: Set<Text>,
+) -> LabelSet fails Refusal {
+  spec chosen = (old choices).keys()
+  spec has_no_rivals = @groups.has_no_rivals(old labels)
+  spec keeps_out_removed = every label in removed { not @ends_up_with(chosen, label) }
+
+  proved require @is_made_by(labels, label => choices.has(label))
+  proved require every label in choices { @current_name(label) == label }
+  proved require every label in removed { not labels.has(label) }
+  claim if not has_no_rivals {
+    fails :conflict(_)
+  } else if not keeps_out_removed {
+    fails :comes_with_default(_, _)
+  } else if not @fills_groups(chosen) {
+    fails :missing(_, _)
+  } else {
+    succeeds
+  }
+
+  claim if succeeds {
+    @is_consistent(result) and identical(result.choices, old choices)
+  }
+
+  claim if fails :conflict(conflict) { @groups.is_conflict_in(old labels, conflict) }
+  claim if fails :comes_with_default(label, groups) {
+    removed.has(label) and @are_groups_bringing(groups, @defaults_taken(chosen), label)
+  }
+
+  claim if fails :missing(group, options) {
+    @groups.require_one_of(group, options)
+      and every label in options { not @ends_up_with(chosen, label) }
+  }
+
+  proof choices_settle(self, choices, labels)
   var holders = @groups.holders(labels) catch conflict { fail :conflict(conflict) }
   @fill(edit labels, edit holders)
+  proof filling_is_sound(self, chosen, old labels, labels, holders)
   for label in removed {
     if labels.has(label) {
+      proof reasons_name_the_groups(self, chosen, labels, label)
       fail :comes_with_default(label, groups_bringing(labels, label))
     }
   }
 
   @groups.check_required(holders)
+  LabelSet { reasons: labels, choices }
 }
 
-// `holders` has the label that each group holds, and is kept up to date.
+// Adds the defaults that come into use, and keeps `holders` up to date.
 fn Rules.fill(self, edit labels: Reasons, edit holders: Holders) {
+  spec chosen = choices_in(old labels)
+
+  proved require @is_filled(labels, chosen, []) and @groups.are_held_by(holders, labels)
+  claim @is_filled(labels, chosen, @defaults_taken(chosen)) and @groups.are_held_by(holders, labels)
+  claim agree_on_choices(labels, old labels)
+
   var clashes = Clashes()
-  for offered in @defaults {
+  for at, offered in @defaults {
+    invariant @is_filled(labels, chosen, @taken_by_first(at, chosen))
+    invariant @groups.are_held_by(holders, labels) and clashes.are_in(@groups)
+    invariant agree_on_choices(labels, old labels)
+
+    spec earlier = @taken_by_first(at, chosen)
+    proof room_agrees(self, chosen, earlier, labels, holders)
     if holders.has(offered.group) { continue }
 
     label = @first_that_fits(offered.labels, labels, holders, edit clashes) else continue
-    consequences = @implications.consequences(label)
-    @groups.add_holders(edit holders, consequences.filter(brought => not labels.has(brought)))
-    add_default(edit labels, @groups.all[offered.group].name, label, consequences)
+    spec next = Taken { group: @groups.all[offered.group].name, label }
+    prove @next_default(offered, chosen, earlier) == label
+    prove @taken_by_first(at + 1, chosen) == earlier + [next]
+    spec before = labels
+    @take_default(@groups.all[offered.group].name, label, edit labels, edit holders)
+    proof one_default_more(self, chosen, earlier, next, before, labels)
   }
 }
 
@@ -36,10 +90,32 @@ fn Rules.first_that_fits(
   holders: Holders,
   edit clashes: Clashes,
 ) -> Text? {
-  for label in offered {
+  proved require @groups.are_held_by(holders, labels) and clashes.are_in(@groups)
+  claim clashes.are_in(@groups)
+  claim result == offered.first_where(label => @has_room_for(labels, label))
+
+  for at, label in offered {
+    invariant clashes.are_in(@groups)
+    invariant every earlier in offered[..at] { not @has_room_for(labels, earlier) }
+
     newcomers = @implications.consequences(label).filter(brought => not labels.has(brought))
+    proof only_newcomers_make_rivals(self, labels, holders, label, newcomers)
     if not clashes.find(@groups, holders, newcomers) { return label }
   }
 
   none
+}
+
+fn Rules.take_default(self, group: Str, label: Str, edit labels: Reasons, edit holders: Holders) {
+  proved require not labels.has(label) and @has_room_for(labels, label)
+  proved require @groups.are_held_by(holders, labels)
+  claim @is_one_default_more(labels, old labels, Taken { group, label })
+  claim @groups.are_held_by(holders, labels) and agree_on_choices(labels, old labels)
+
+  consequences = @implications.consequences(label)
+  @groups.add_holders(edit holders, consequences.filter(brought => not labels.has(brought)))
+  add_default(edit labels, group, label, consequences)
+  prove @groups.has_no_rivals(labels)
+  prove every id, holder in holders { labels.has(holder) and @groups.has(id, holder) }
+  proof sole_labels_are_holders(@groups, labels, holders)
 }

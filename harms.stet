@@ -3,7 +3,8 @@
 
 part of labelsets
 
-// If doing just what was asked leaves a valid set, nothing is refused and nothing else is lost.
+// If doing just what was asked leaves a valid set with no need of defaults, nothing is refused and
+// nothing else is lost.
 pub proof fn a_harmless_edit_is_taken_as_it_is(
   rules: Rules,
   chosen: List<Text>,
@@ -14,9 +15,13 @@ pub proof fn a_harmless_edit_is_taken_as_it_is(
 
   require asked.is_harmless()
 
-  claim rules.apply(chosen, add, remove).displaced.is_empty()
+  claim not (rules.apply(chosen, add, remove) fails)
+  claim if rules.apply(chosen, add, remove) returns outcome { outcome.displaced.is_empty() }
 
   harmless_edit_has_no_fault(asked)
+  if rules.apply(chosen, add, remove) returns outcome and outcome.displaced.first() is some(lost) {
+    prove asked.displaces(lost.label)
+  }
 }
 
 spec fn Edit.is_harmless(self) -> Bool {
@@ -41,7 +46,8 @@ pub proof fn nothing_is_lost_needlessly(
   }
 }
 
-// While a choice that isn't removed gives a refusing group a label, nothing else gets into it.
+// While a choice that isn't removed gives a refusing group a label, no choice gets another into it.
+// Nor does a default, unless another group has displaced every choice that gave the first.
 pub proof fn no_group_overrides_one_that_refuses(
   rules: Rules,
   chosen: List<Text>,
@@ -57,37 +63,128 @@ pub proof fn no_group_overrides_one_that_refuses(
 
   claim if rules.apply(chosen, add, remove) returns outcome {
     every label: Text {
-      if outcome.set.has(label) and rules.groups.has(id, label) { asked.holds(label) }
+      if outcome.set.has(label) and rules.groups.has(id, label) {
+        asked.holds(label) or (not asked.leaves(label) and not asked.leaves(holder))
+      }
     }
   }
 
   newcomer_is_vetoed(asked, id, holder)
   if rules.apply(chosen, add, remove) returns outcome {
-    labels_follow_from_choices(rules, outcome.set)
+    choices_give_their_labels(rules, outcome.set)
+    prove every label: Text {
+      is_chosen(outcome.set.reasons, label) == asked.chooses(label)
+    }
+
+    prove if asked.leaves(holder) { outcome.set.reasons.has(holder) }
   }
 }
 
-// Saving only the choices loses nothing: they're accepted again, and give the same labels.
+// Saving only the choices loses nothing: they're accepted again, and give an equal set.
 pub proof fn saved_choices_load_again(rules: Rules, set: LabelSet) {
   require rules.is_consistent(set)
   claim rules.check(set.chosen()) succeeds
   claim if rules.check(set.chosen()) returns loaded {
-    every label: Text {
+    loaded == set and every label: Text {
       loaded.has(label) == set.has(label)
         and is_chosen(loaded.reasons, label) == is_chosen(set.reasons, label)
     }
   }
 
-  labels_follow_from_choices(rules, set)
   if set.chosen() returns saved {
-    prove every label: Text {
-      rules.renames.is_named(saved, label) == is_chosen(set.reasons, label)
-    }
-
-    prove every label: Text { rules.follows_from(saved, label) == set.has(label) }
-    prove rules.allow(label => rules.follows_from(saved, label))
-    if rules.check(saved) returns loaded { labels_follow_from_choices(rules, loaded) }
+    saved_choices_make_the_set(rules, set, saved)
+    if rules.check(saved) returns loaded { choices_decide_the_rest(rules, loaded, set) }
   }
+}
+
+// Adding default rules spoils nothing: an edit that was accepted has the same result, and one that
+// was refused for anything but a missing group is refused for the same kind of fault.
+pub proof fn defaults_only_fill_gaps_in_edits(
+  rules: Rules,
+  plain: Rules,
+  chosen: List<Text>,
+  add: List<Text>,
+  remove: List<Text>,
+) {
+  require plain.is_without_defaults(rules)
+  claim if plain.apply(chosen, add, remove) returns before
+      and rules.apply(chosen, add, remove) returns after {
+    after.set == before.set and every label: Text {
+      after.displaced.any(lost => lost.label == label)
+        == before.displaced.any(lost => lost.label == label)
+    }
+  }
+
+  claim not (plain.apply(chosen, add, remove) succeeds and rules.apply(chosen, add, remove) fails)
+  claim if plain.apply(chosen, add, remove) fails before
+      and rules.apply(chosen, add, remove) succeeds {
+    before is :missing(_, _)
+  }
+
+  claim if plain.apply(chosen, add, remove) fails before
+      and rules.apply(chosen, add, remove) fails after {
+    before is :missing(_, _) or are_same_kind(before, after)
+  }
+
+  defaults_add_no_fault(
+    Edit { rules, chosen, add, remove },
+    Edit { rules: plain, chosen, add, remove },
+  )
+  if plain.apply(chosen, add, remove) returns before
+      and rules.apply(chosen, add, remove) returns after {
+    full_set_stays_consistent(rules, plain, before.set)
+    choices_decide_the_rest(rules, after.set, before.set)
+  }
+}
+
+pub proof fn defaults_only_fill_gaps_in_checks(rules: Rules, plain: Rules, chosen: List<Text>) {
+  require plain.is_without_defaults(rules)
+  claim if plain.check(chosen) returns before and rules.check(chosen) returns after {
+    after == before
+  }
+
+  claim not (plain.check(chosen) succeeds and rules.check(chosen) fails)
+  claim if plain.check(chosen) fails before and rules.check(chosen) succeeds {
+    before is :missing(_, _)
+  }
+
+  claim if plain.check(chosen) fails before and rules.check(chosen) fails after {
+    before is :missing(_, _) or are_same_kind(before, after)
+  }
+
+  prove every label: Text {
+    plain.follows_from(chosen, label) == rules.follows_from(chosen, label)
+  }
+
+  prove every label: Text {
+    plain.ends_up_with(chosen, label) == rules.follows_from(chosen, label)
+  }
+
+  prove plain.has_rivals(label => plain.follows_from(chosen, label))
+    == rules.has_rivals(label => rules.follows_from(chosen, label))
+
+  if plain.check(chosen) returns before {
+    full_groups_take_no_defaults(rules, chosen)
+    full_set_stays_consistent(rules, plain, before)
+    if rules.check(chosen) returns after { choices_decide_the_rest(rules, after, before) }
+  }
+}
+
+spec fn are_same_kind(before: Refusal, after: Refusal) -> Bool {
+  match before {
+    :conflict(_) => after is :conflict(_)
+    :missing(_, _) => after is :missing(_, _)
+    :still_implied(_, _) => after is :still_implied(_, _)
+    :added_and_removed(_) => after is :added_and_removed(_)
+    :comes_with_default(_, _) => after is :comes_with_default(_, _)
+  }
+}
+
+spec fn Rules.is_without_defaults(self, rules: Rules) -> Bool {
+  @defaults.size == 0
+    and identical(@renames, rules.renames)
+    and identical(@implications, rules.implications)
+    and identical(@groups, rules.groups)
 }
 
 // Nobody is told to mend a label that works: if an accepted set has it, it isn't reported.
@@ -130,5 +227,9 @@ pub proof fn sets_are_equal_when_their_choices_are(
     (our_set == their_set) == every label: Text {
       rules.renames.is_named(ours, label) == rules.renames.is_named(theirs, label)
     }
+  }
+
+  if rules.check(ours) returns our_set and rules.check(theirs) returns their_set {
+    choices_decide_the_rest(rules, our_set, their_set)
   }
 }

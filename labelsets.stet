@@ -6,12 +6,14 @@ pub module
 must only panic explicitly
 
 part declaring
+part defaulting
 part editing
 part filling
 part harms
 part meaning
 part proofs/declaring
 part proofs/editing
+part proofs/filling
 part proofs/harms
 part proofs/required
 part required
@@ -23,8 +25,9 @@ import ./rules/defaults { Defaults, read_defaults }
 import ./rules/groups { Group, GroupId, Groups, Holders }
 import ./rules/implications { Implications }
 import ./rules/reasons {
-  Reasons, add_default, explain, explains, groups_bringing, has_all_implied, has_supports_of,
-  is_chosen, is_implied_by,
+  Reasons, add_default, agree_on_choices, agree_on_defaults, explain, explains, groups_bringing,
+  has_all_implied, has_supports_of, is_chosen, is_default_for, is_implied_by, is_implied_by_default,
+  names_supports,
 }
 import ./rules/refusal
 import ./rules/renames { Renames }
@@ -66,12 +69,12 @@ pub type LabelSet {
 // Two sets are equal if they have the same labels for the same reasons, in any order.
 LabelSet is Equal {
   fn equals(self, other: Self) -> Bool {
-    claim result == every label: Text {
-      is_chosen(@reasons, label) == is_chosen(other.reasons, label) and every source: Text {
-        is_implied_by(@reasons, label, source) == is_implied_by(other.reasons, label, source)
-      }
-    }
+    claim result
+      == ((every label: Text { @reasons.has(label) == other.reasons.has(label) })
+        and agree_on_choices(@reasons, other.reasons)
+        and agree_on_defaults(@reasons, other.reasons))
 
+    proof reasons.agreement_is_by_label(@reasons, other.reasons)
     @choices == other.choices
       and has_supports_of(@reasons, other.reasons)
       and has_supports_of(other.reasons, @reasons)
@@ -103,7 +106,8 @@ pub fn Rules.current_name(self, name: Str) -> Str { @renames.current(name) }
 
 // Returns the set that these choices make, or says why they make none.
 pub fn Rules.check(self, chosen: [Text]) -> LabelSet fails Refusal {
-  claim succeeds == @allow(label => @follows_from(chosen, label))
+  claim succeeds
+    == (not @has_rivals(label => @follows_from(chosen, label)) and @fills_groups(chosen))
   claim if succeeds { @is_consistent(result) }
   claim if succeeds {
     every label: Text {
@@ -113,28 +117,30 @@ pub fn Rules.check(self, chosen: [Text]) -> LabelSet fails Refusal {
 
   // A refusal is true of the choices, and a conflict is reported before a missing group.
   claim succeeds or fails :conflict(_) or fails :missing(_, _)
+  claim (fails :conflict(_)) == @has_rivals(label => @follows_from(chosen, label))
   claim if fails :conflict(conflict) {
     @is_conflict_among(conflict, label => @renames.is_named(chosen, label))
   }
 
   claim if fails :missing(group, options) {
     @groups.require_one_of(group, options)
-      and (every label in options { not @follows_from(chosen, label) })
+      and (every label in options { not @ends_up_with(chosen, label) })
       and not @has_rivals(label => @follows_from(chosen, label))
   }
 
   choices = @renames.current_set(chosen)
-  var labels = explain(@implications, choices)
+  labels = explain(@implications, choices)
   prove every label: Text { labels.has(label) == @follows_from(chosen, label) }
 
-  @complete(edit labels, removed: Set())
-  LabelSet { reasons: labels, choices }
+  proof same_labels_take_same_defaults(self, chosen, choices.keys())
+  @complete(choices, labels, removed: Set())
 }
 
 // What holds of every set that's accepted.
 pub spec fn Rules.is_consistent(self, set: LabelSet) -> Bool {
   has_all_implied(set.reasons, @implications)
-    and explains(set.reasons, @implications)
+    and names_supports(set.reasons, @implications)
+    and @is_filled(set.reasons, set.choices.keys(), @defaults_taken(set.choices.keys()))
     and @groups.has_no_rivals(set.reasons)
     and @groups.has_all_required(set.reasons)
     and every label, _ in set.reasons { @current_name(label) == label }
@@ -187,7 +193,7 @@ spec fn Rules.is_conflict_among(self, conflict: Conflict, is_choice: fn(Text) ->
 
 // Whether the choices that pass this test give the rival, for exactly the reason reported.
 spec fn Rules.is_due_to(self, rival: Rival, is_choice: fn(Text) -> Bool) -> Bool {
-  (rival.reason.is_chosen or rival.reason.implied_by.size > 0)
+  rival.reason.is_from_choices()
     and rival.reason.is_chosen == is_choice(rival.label)
     and every source: Text {
       rival.reason.implied_by.has(source)

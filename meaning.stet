@@ -53,13 +53,22 @@ spec fn Edit.chooses(self, label: Str) -> Bool {
   @adds(label) or (@keeps(label) and not @displaces(label))
 }
 
-// Whether this label would be in the set after the edit.
+// Whether the choices would give this label after the edit.
 spec fn Edit.leaves(self, label: Str) -> Bool {
   opaque
   any source: Text {
     @chooses(source) and @rules.implications.leads_to(source, label)
   }
 }
+
+// The names of the labels that would be chosen after the edit.
+spec fn Edit.choices(self) -> [Text] {
+  opaque
+  (@chosen + @add).filter(name => @chooses(@rules.current_name(name)))
+}
+
+// Whether this label would be in the set after the edit, once its groups are filled.
+spec fn Edit.ends_up_with(self, label: Str) -> Bool { @rules.ends_up_with(@choices(), label) }
 
 spec fn Edit.brings_in_rivals(self) -> Bool {
   opaque
@@ -81,12 +90,13 @@ spec fn Edit.leaves_rivals(self) -> Bool {
   @rules.has_rivals(label => @leaves(label))
 }
 
-spec fn Edit.fills_groups(self) -> Bool {
-  opaque
-  @rules.has_all_required(label => @leaves(label))
-}
-
-type Fault = added_and_removed | rival_additions | still_implied | other_conflict | missing
+type Fault =
+  | added_and_removed
+  | rival_additions
+  | still_implied
+  | other_conflict
+  | comes_with_default
+  | missing
 
 // The faults are tried in the order that NOTES.md gives.
 spec fn Edit.first_fault(self) -> Fault? {
@@ -94,7 +104,8 @@ spec fn Edit.first_fault(self) -> Fault? {
   if @brings_in_rivals() { return :rival_additions }
   if any label: Text { @removes(label) and @leaves(label) } { return :still_implied }
   if @is_vetoed() or @leaves_rivals() { return :other_conflict }
-  if not @fills_groups() { return :missing }
+  if any label: Text { @removes(label) and @ends_up_with(label) } { return :comes_with_default }
+  if not @rules.fills_groups(@choices()) { return :missing }
   none
 }
 

@@ -80,10 +80,23 @@ fn Rules.in_declared_order(self, take conflicts: Map<Text, Conflict>) -> List<Un
     implications.only_sources_lead_on(@implications, label)
   }
 
-  sources.filter_map(label => Unusable {
-    label,
-    cause: :conflict(try conflicts.swap_remove(label)),
-  })
+  var listed = List<Unusable>()
+  for at, label in sources {
+    invariant every other, conflict in conflicts { (old conflicts).get(other) == conflict }
+    invariant every found in listed { @is_true(found) }
+    invariant every other: Text {
+      listed.any(found => found.label == other)
+        == ((old conflicts).has(other) and not conflicts.has(other))
+    }
+
+    invariant every earlier in sources[..at] { not conflicts.has(earlier) }
+    invariant listed.all_distinct(found => found.label)
+
+    conflict = conflicts.swap_remove(label) else continue
+    listed.push(Unusable { label, cause: :conflict(conflict) })
+  }
+
+  listed
 }
 
 // Gives a conflict to each label that leads to two of this group's, unless it has one already.

@@ -47,10 +47,41 @@ proof fn results_agree(asked: Edit, labels: Reasons) {
   require asked.rules.is_made_by(labels, label => asked.chooses(label))
   claim every label: Text { labels.has(label) == asked.leaves(label) }
   claim asked.rules.groups.has_no_rivals(labels) == not asked.leaves_rivals()
-  claim asked.rules.groups.has_all_required(labels) == asked.fills_groups()
   claim every label, reason in labels {
     asked.rules.is_due_to(Rival { label, reason }, choice => asked.chooses(choice))
   }
+}
+
+proof fn choices_give_what_is_left(asked: Edit) {
+  claim every label: Text {
+    asked.rules.follows_from(asked.choices(), label) == asked.leaves(label)
+  }
+
+  prove every label: Text {
+    asked.rules.renames.is_named(asked.choices(), label) == asked.chooses(label)
+  }
+}
+
+proof fn filling_agrees(asked: Edit, remaining: Set<Text>) {
+  spec rules = asked.rules
+
+  require every label: Text { remaining.has(label) == asked.chooses(label) }
+
+  claim every label in remaining { rules.current_name(label) == label }
+  claim rules.defaults_taken(remaining.keys()) == rules.defaults_taken(asked.choices())
+  claim every label: Text {
+    rules.ends_up_with(remaining.keys(), label) == asked.ends_up_with(label)
+  }
+
+  claim rules.fills_groups(remaining.keys()) == rules.fills_groups(asked.choices())
+
+  choices_give_what_is_left(asked)
+  prove every label in remaining { rules.current_name(label) == label }
+  prove every label: Text {
+    rules.follows_from(remaining.keys(), label) == asked.leaves(label)
+  }
+
+  same_labels_take_same_defaults(rules, remaining.keys(), asked.choices())
 }
 
 // A holder that stays meets the newcomer, since additions are never displaced.

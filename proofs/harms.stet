@@ -12,6 +12,9 @@ proof fn harmless_edit_has_no_fault(asked: Edit) {
   prove every label: Text {
     asked.leaves(label) == (asked.holds(label) or asked.brings_in(label))
   }
+
+  choices_give_what_is_left(asked)
+  full_groups_take_no_defaults(asked.rules, asked.choices())
 }
 
 proof fn newcomer_is_vetoed(asked: Edit, id: GroupId, holder: Text) {
@@ -31,20 +34,109 @@ proof fn newcomer_is_vetoed(asked: Edit, id: GroupId, holder: Text) {
   }
 }
 
-proof fn labels_follow_from_choices(rules: Rules, set: LabelSet) {
-  require explains(set.reasons, rules.implications)
+proof fn full_groups_take_no_defaults(rules: Rules, chosen: [Text]) {
+  require rules.has_all_required(label => rules.follows_from(chosen, label))
+  claim rules.defaults_taken(chosen).size == 0 and rules.fills_groups(chosen)
   claim every label: Text {
-    set.has(label) == any source: Text {
-      is_chosen(set.reasons, source) and rules.implications.leads_to(source, label)
-    }
+    rules.ends_up_with(chosen, label) == rules.follows_from(chosen, label)
   }
 
-  prove every label, reason in set.reasons {
-    if reason.is_chosen {
-      is_chosen(set.reasons, label) and rules.implications.leads_to(label, label)
-    } else {
-      is_implied_by(set.reasons, label, reason.implied_by[0])
+  prove every offered in rules.defaults { rules.occupies(chosen, [], offered.group) }
+
+  occupied_groups_take_none(rules, chosen, rules.defaults.size)
+}
+
+proof fn occupied_groups_take_none(rules: Rules, chosen: [Text], count: Int) {
+  require every offered in rules.defaults { rules.occupies(chosen, [], offered.group) }
+  claim rules.taken_by_first(count, chosen) == []
+
+  if count > 0 { occupied_groups_take_none(rules, chosen, count - 1) }
+}
+
+proof fn choices_give_their_labels(rules: Rules, set: LabelSet) {
+  require names_supports(set.reasons, rules.implications)
+  claim every source: Text {
+    every label: Text {
+      if is_chosen(set.reasons, source) and rules.implications.leads_to(source, label) {
+        set.reasons.has(label)
+      }
     }
+  } by {
+    prove source == label or is_implied_by(set.reasons, label, source)
+  }
+}
+
+proof fn saved_choices_make_the_set(rules: Rules, set: LabelSet, saved: [Text]) {
+  require rules.is_consistent(set)
+  require every label: Text { saved.has(label) == is_chosen(set.reasons, label) }
+  claim every label: Text {
+    rules.renames.is_named(saved, label) == is_chosen(set.reasons, label)
+  }
+
+  claim not rules.has_rivals(label => rules.follows_from(saved, label))
+    and rules.fills_groups(saved)
+
+  prove every label: Text { saved.has(label) == set.choices.keys().has(label) }
+
+  same_labels_take_same_defaults(rules, saved, set.choices.keys())
+  prove every label: Text { rules.ends_up_with(saved, label) == set.reasons.has(label) }
+  prove every label: Text {
+    if rules.follows_from(saved, label) { rules.ends_up_with(saved, label) }
+  }
+}
+
+proof fn choices_decide_the_rest(rules: Rules, ours: LabelSet, theirs: LabelSet) {
+  require rules.is_consistent(ours) and rules.is_consistent(theirs)
+  claim if every label: Text {
+    is_chosen(ours.reasons, label) == is_chosen(theirs.reasons, label)
+  } {
+    agree_on_choices(ours.reasons, theirs.reasons)
+      and agree_on_defaults(ours.reasons, theirs.reasons)
+      and every label: Text { ours.reasons.has(label) == theirs.reasons.has(label) }
+  } by {
+    prove every label: Text {
+      ours.choices.keys().has(label) == theirs.choices.keys().has(label)
+    }
+
+    same_labels_take_same_defaults(rules, ours.choices.keys(), theirs.choices.keys())
+  }
+}
+
+proof fn full_set_stays_consistent(rules: Rules, plain: Rules, set: LabelSet) {
+  require plain.is_without_defaults(rules) and plain.is_consistent(set)
+  claim rules.is_consistent(set)
+
+  spec chosen = set.choices.keys()
+  prove plain.defaults_taken(chosen).size == 0
+  prove every label: Text { set.reasons.has(label) == rules.follows_from(chosen, label) }
+  full_groups_take_no_defaults(rules, chosen)
+}
+
+proof fn defaults_add_no_fault(asked: Edit, plain: Edit) {
+  require plain.rules.is_without_defaults(asked.rules)
+  require asked.chosen == plain.chosen and asked.add == plain.add and asked.remove == plain.remove
+  claim plain.first_fault() is some(:missing) or asked.first_fault() == plain.first_fault()
+  claim plain.first_fault() is not some(:comes_with_default)
+  claim every label: Text { asked.displaces(label) == plain.displaces(label) }
+
+  prove every label: Text { asked.holds(label) == plain.holds(label) }
+  prove every label: Text { asked.brings_in(label) == plain.brings_in(label) }
+  prove every contest: Contest { asked.causes(contest) == plain.causes(contest) }
+  prove every label: Text {
+    every contest: Contest { asked.drops(label, contest) == plain.drops(label, contest) }
+  }
+
+  prove every label: Text { asked.displaces(label) == plain.displaces(label) }
+  prove every label: Text { asked.leaves(label) == plain.leaves(label) }
+  prove asked.brings_in_rivals() == plain.brings_in_rivals()
+  prove asked.is_vetoed() == plain.is_vetoed()
+  prove asked.leaves_rivals() == plain.leaves_rivals()
+
+  choices_give_what_is_left(asked)
+  choices_give_what_is_left(plain)
+  prove every label: Text { plain.ends_up_with(label) == plain.leaves(label) }
+  if plain.rules.fills_groups(plain.choices()) {
+    full_groups_take_no_defaults(asked.rules, asked.choices())
   }
 }
 
@@ -53,7 +145,10 @@ proof fn label_in_use_is_sound(rules: Rules, set: LabelSet, label: Text) {
   claim not rules.leads_to_rivals(label)
   claim every id: GroupId { not rules.rules_out(label, id) }
 
-  labels_follow_from_choices(rules, set)
+  prove every other: Text {
+    set.reasons.has(other) == rules.ends_up_with(set.choices.keys(), other)
+  }
+
   prove every source: Text {
     every from: Text {
       every to: Text {

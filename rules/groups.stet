@@ -132,13 +132,7 @@ pub fn Groups.by_hub(self) -> Map<Text, List<GroupId>> {
 pub fn Groups.holders(self, labels: Reasons) -> Holders fails Conflict {
   claim succeeds == @has_no_rivals(labels)
   claim if fails conflict { @is_conflict_in(labels, conflict) }
-  claim if succeeds {
-    every id: GroupId {
-      every label: Text {
-        (result.get(id) == label) == (labels.has(label) and @has(id, label))
-      }
-    }
-  }
+  claim if succeeds { @are_held_by(result, labels) }
 
   var holders = Map<GroupId, Text>()
   for label, reason in labels {
@@ -173,6 +167,17 @@ pub fn Groups.holders(self, labels: Reasons) -> Holders fails Conflict {
 
 // Makes each of these labels the holder of all its groups.
 pub fn Groups.add_holders(self, edit holders: Holders, labels: Set<Text>) {
+  claim every id, holder in holders {
+    (old holders).get(id) == holder or (labels.has(holder) and @has(id, holder))
+  }
+
+  claim every id, _ in old holders { holders.has(id) }
+  claim every label in labels {
+    every id: GroupId {
+      if @has(id, label) { holders.has(id) }
+    }
+  }
+
   for label in labels {
     for id in @of(label) { holders[id] = label }
   }
@@ -180,6 +185,17 @@ pub fn Groups.add_holders(self, edit holders: Holders, labels: Set<Text>) {
 
 // Refuses a set if a required group has no holder.
 pub fn Groups.check_required(self, holders: Holders) fails Refusal {
+  claim succeeds == every id, group in @all {
+    if group.is_required { holders.has(id) }
+  }
+
+  claim succeeds or fails :missing(_, _)
+  claim if fails :missing(name, options) {
+    @require_one_of(name, options) and any id: GroupId {
+      not holders.has(id) and every label in options { @has(id, label) }
+    }
+  }
+
   for id in @required {
     if not holders.has(id) { fail :missing(@all[id].name, @all[id].labels.keys()) }
   }
@@ -224,6 +240,14 @@ pub spec fn Groups.require_one_of(self, name: Str, options: [Text]) -> Bool {
     group.name == name
       and group.is_required
       and every label: Text { options.has(label) == @has(id, label) }
+  }
+}
+
+pub spec fn Groups.are_held_by(self, holders: Holders, labels: Reasons) -> Bool {
+  every id: GroupId {
+    every label: Text {
+      (holders.get(id) == label) == (labels.has(label) and @has(id, label))
+    }
   }
 }
 

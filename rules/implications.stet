@@ -35,7 +35,13 @@ pub fn Implications.sources(self) -> List<Text> {
   @direct.keys()
 }
 
-pub fn Implications.is_source(self, label: Str) -> Bool { @direct.has(label) }
+// Whether this label implies anything.
+pub fn Implications.is_source(self, label: Str) -> Bool {
+  claim result or every to: Text { @leads_to(label, to) == (to == label) }
+
+  proof only_sources_lead_on(self, label)
+  @direct.has(label)
+}
 
 // Returns a label and all that it implies, nearest first.
 pub fn Implications.consequences(self, start: Str) -> Set<Text> {
@@ -182,5 +188,28 @@ pub proof fn chains_join(implications: Implications, from: Text, via: Text) {
     if implications.leads_to(from, via) and implications.leads_to(via, to) {
       implications.leads_to(from, to)
     }
+  }
+}
+
+// A chain can be made longer by any rule, and only a rule can lead to another label.
+pub proof fn chains_end_in_a_rule(implications: Implications) {
+  claim every start: Text {
+    every from: Text {
+      every to: Text {
+        if implications.leads_to(start, from) and implications.has(from, to) {
+          implications.leads_to(start, to)
+        }
+      }
+    }
+  }
+
+  claim every start: Text {
+    every to: Text {
+      if implications.leads_to(start, to) { to == start or implications.is_implied(to) }
+    }
+  } by {
+    spec implied =
+      SpecSet.of(implications.direct.values().flat_map(labels => labels)).with_key(start)
+    prove implications.is_closed(implied)
   }
 }

@@ -53,7 +53,7 @@ pub fn explain(implications: Implications, chosen: Set<Text>) -> Reasons {
   var reasons = Reasons()
   reasons.reserve(chosen.size)
   for label in chosen {
-    invariant every _, reason in reasons { reason.is_chosen and reason.implied_by.size == 0 }
+    invariant every _, reason in reasons { reason == Reason { is_chosen: true } }
 
     reasons[label] = Reason { is_chosen: true }
   }
@@ -100,6 +100,7 @@ fn add_support(edit reasons: Reasons, source: Str, take consequences: List<Text>
 
   if consequences.size > reasons.size { reasons.reserve(consequences.size - reasons.size) }
   for at, label in take consequences {
+    invariant if all_have_reasons(old reasons) { all_have_reasons(reasons) }
     invariant every held: Text {
       every other: Text {
         is_implied_by(reasons, held, other)
@@ -119,8 +120,52 @@ fn add_support(edit reasons: Reasons, source: Str, take consequences: List<Text>
 
 // Adds the default that a group takes, along with all that it implies.
 pub fn add_default(edit reasons: Reasons, group: Str, source: Str, consequences: Set<Text>) {
+  proved require consequences.has(source) and not reasons.has(source)
+  claim agree_on_choices(reasons, old reasons)
+  claim every label: Text {
+    reasons.has(label) == ((old reasons).has(label) or consequences.has(label))
+  }
+
+  claim every label: Text {
+    every name: Text {
+      is_default_for(reasons, label, name)
+        == (is_default_for(old reasons, label, name) or (label == source and name == group))
+    }
+  }
+
+  claim every label: Text {
+    every other: Text {
+      is_implied_by_default(reasons, label, other)
+        == (is_implied_by_default(old reasons, label, other)
+          or (other == source and other != label and consequences.has(label)))
+    }
+  }
+
   reasons[source] = Reason { default_for: group }
+  spec before = reasons
   for label in consequences {
+    invariant agree_on_choices(reasons, old reasons)
+    invariant every held: Text {
+      reasons.has(held) == (before.has(held) or (consequences.has(held) and not _rest.has(held)))
+    }
+
+    invariant every held: Text {
+      every name: Text {
+        is_default_for(reasons, held, name) == is_default_for(before, held, name)
+      }
+    }
+
+    invariant every held: Text {
+      every other: Text {
+        is_implied_by_default(reasons, held, other)
+          == (is_implied_by_default(old reasons, held, other)
+            or (other == source
+              and other != held
+              and consequences.has(held)
+              and not _rest.has(held)))
+      }
+    }
+
     if label != source {
       reasons.get_or_insert(label, Reason {}).implied_by_defaults.push(source)
     }
@@ -130,6 +175,13 @@ pub fn add_default(edit reasons: Reasons, group: Str, source: Str, consequences:
 // Returns the groups whose default in use is this label or implies it, in the order that they were
 // filled. The label's own group is first, since a group never takes a label that's already there.
 pub fn groups_bringing(reasons: Reasons, label: Str) -> List<Text> {
+  proved require reasons.has(label)
+  proved require every source: Text {
+    if is_implied_by_default(reasons, label, source) { reasons.has(source) }
+  }
+
+  claim every group: Text { result.has(group) == comes_with(reasons, label, group) }
+
   sources: List<Text> = [label] + reasons[label].implied_by_defaults
   sources.filter_map(source => reasons[source].default_for)
 }
@@ -153,6 +205,8 @@ pub fn has_supports_of(ours: Reasons, theirs: Reasons) -> Bool {
 }
 
 fn has_all(ours: [Text], theirs: [Text]) -> Bool {
+  claim result == every source in theirs { ours.has(source) }
+
   if ours == theirs { return true }
 
   sources = Set.of(ours)
@@ -160,7 +214,12 @@ fn has_all(ours: [Text], theirs: [Text]) -> Bool {
 }
 
 spec fn all_have_reasons(reasons: Reasons) -> Bool {
-  every _, reason in reasons { reason.is_chosen or reason.implied_by.size > 0 }
+  every _, reason in reasons { reason.is_from_choices() }
+}
+
+// Whether this reason names a choice, and no default.
+pub spec fn Reason.is_from_choices(self) -> Bool {
+  (@is_chosen or @implied_by.size > 0) and @default_for is none and @implied_by_defaults.size == 0
 }
 
 pub spec fn is_chosen(reasons: Reasons, label: Str) -> Bool {
@@ -171,9 +230,52 @@ pub spec fn is_implied_by(reasons: Reasons, label: Str, source: Str) -> Bool {
   reasons.get(label) is some(reason) and reason.implied_by.has(source)
 }
 
-// Every label has a reason, and the reasons name all the choices that lead to it, and no others.
+pub spec fn is_default_for(reasons: Reasons, label: Str, group: Str) -> Bool {
+  reasons.get(label) is some(reason) and reason.default_for is some(name) and name == group
+}
+
+pub spec fn is_implied_by_default(reasons: Reasons, label: Str, source: Str) -> Bool {
+  reasons.get(label) is some(reason) and reason.implied_by_defaults.has(source)
+}
+
+// Whether the group's default is said to be this label, or to imply it.
+pub spec fn comes_with(reasons: Reasons, label: Str, group: Str) -> Bool {
+  any source: Text {
+    is_default_for(reasons, source, group)
+      and (source == label or is_implied_by_default(reasons, label, source))
+  }
+}
+
+// Whether both have the same choices, and say that each implies the same labels.
+pub spec fn agree_on_choices(ours: Reasons, theirs: Reasons) -> Bool {
+  every label: Text {
+    is_chosen(ours, label) == is_chosen(theirs, label) and every source: Text {
+      is_implied_by(ours, label, source) == is_implied_by(theirs, label, source)
+    }
+  }
+}
+
+// Whether both have the same defaults for the same groups, and say that each implies the same
+// labels.
+pub spec fn agree_on_defaults(ours: Reasons, theirs: Reasons) -> Bool {
+  every label: Text {
+    (every group: Text {
+      is_default_for(ours, label, group) == is_default_for(theirs, label, group)
+    })
+      and every source: Text {
+        is_implied_by_default(ours, label, source) == is_implied_by_default(theirs, label, source)
+      }
+  }
+}
+
+// Every label has a reason, which names all the choices that lead to it, and nothing else.
 pub spec fn explains(reasons: Reasons, implications: Implications) -> Bool {
-  all_have_reasons(reasons) and every label: Text {
+  all_have_reasons(reasons) and names_supports(reasons, implications)
+}
+
+// Whether each label is said to be implied by exactly the other choices that lead to it.
+pub spec fn names_supports(reasons: Reasons, implications: Implications) -> Bool {
+  every label: Text {
     every source: Text {
       is_implied_by(reasons, label, source)
         == (is_chosen(reasons, source) and source != label and implications.leads_to(source, label))
@@ -186,5 +288,16 @@ pub spec fn has_all_implied(reasons: Reasons, implications: Implications) -> Boo
     every to: Text {
       if implications.has(from, to) { reasons.has(to) }
     }
+  }
+}
+
+pub proof fn agreement_is_by_label(ours: Reasons, theirs: Reasons) {
+  claim every label, own in ours {
+    if agree_on_defaults(ours, theirs) and theirs.get(label) is some(reason) {
+      own.default_for == reason.default_for
+    }
+  } by {
+    prove if own.default_for is some(group) { is_default_for(ours, label, group) }
+    prove if theirs[label].default_for is some(group) { is_default_for(theirs, label, group) }
   }
 }

@@ -162,3 +162,11 @@ test "defaults go to the required group, even if a pair shares its name" {
   expect Rules.new([pair, group, pair, :defaults("a/b", ["d"])]).check([]).labels() == ["d"]
   expect Rules.new([pair, group, pair, :defaults("a/b", ["a"])]) fails :not_an_option("a/b", "a")
 }
+
+test "a group that refuses takes its default once another group has displaced its choice" {
+  rules = tickets([:excludes("closed", "reopened", :displace)])
+  outcome = rules.apply(["closed"], add: ["reopened"])
+  expect outcome.displaced.map(lost => lost.label) == ["closed"]
+  expect "{outcome.set.reasons["open"]}" == "default for status"
+  expect rules.apply(["closed"], add: ["reopened", "open"]) fails :conflict(_)
+}
