@@ -97,6 +97,19 @@ pub proof fn saved_choices_load_again(rules: Rules, set: LabelSet) {
   }
 }
 
+// A default in use is never saved as a choice that nobody made.
+pub proof fn no_default_is_saved(rules: Rules, set: LabelSet) {
+  require rules.is_consistent(set)
+  claim if set.chosen() returns saved {
+    every label in saved {
+      every group: Text { not is_default_for(set.reasons, label, group) }
+    }
+  }
+
+  no_choice_gives_a_default(rules, set.choices.keys(), rules.defaults.size)
+  prove every label in set.choices { rules.follows_from(set.choices.keys(), label) }
+}
+
 // Adding default rules spoils nothing: an edit that was accepted has the same result, and one that
 // was refused for anything but a missing group is refused for the same kind of fault.
 pub proof fn defaults_only_fill_gaps_in_edits(

@@ -53,6 +53,14 @@ proof fn occupied_groups_take_none(rules: Rules, chosen: [Text], count: Int) {
   if count > 0 { occupied_groups_take_none(rules, chosen, count - 1) }
 }
 
+proof fn no_choice_gives_a_default(rules: Rules, chosen: [Text], count: Int) {
+  claim every source in rules.taken_by_first(count, chosen) {
+    not rules.follows_from(chosen, source.label)
+  }
+
+  if count > 0 { no_choice_gives_a_default(rules, chosen, count - 1) }
+}
+
 proof fn choices_give_their_labels(rules: Rules, set: LabelSet) {
   require names_supports(set.reasons, rules.implications)
   claim every source: Text {
