@@ -31,6 +31,11 @@ pub fn Rules.new(declared: [Rule]) -> Rules fails BadRule {
   proof required_groups_agree(rules, declared)
   rules.defaults = read_defaults(declared, rules.renames, rules.groups)
 
+  // This isn't needed, but it keeps the search for the claim about mistakes short.
+  prove every rule in declared {
+    every mistake: BadRule { not is_mistaken(rules.renames, rule, mistake) }
+  }
+
   rules
 }
 

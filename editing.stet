@@ -102,7 +102,7 @@ pub fn Rules.apply(self, chosen: [Text], add: [Text] = [], remove: [Text] = []) 
     displaced.has(label) == displaced.values().any(lost => lost.label == label)
   }
 
-  remaining = kept.filter(label => not displaced.has(label)).union(added)
+  remaining = choices_left(kept, displaced, added)
   prove every label: Text { remaining.has(label) == asked.chooses(label) }
 
   labels = explain(@implications, remaining)
@@ -120,6 +120,19 @@ pub fn Rules.apply(self, chosen: [Text], add: [Text] = [], remove: [Text] = []) 
     displaced: displaced.values(),
     renamed: @renames.retired_among(chosen + add + remove),
   }
+}
+
+fn choices_left(
+  take kept: Set<Text>,
+  displaced: Map<Text, Displaced>,
+  added: Set<Text>,
+) -> Set<Text> {
+  claim every label: Text {
+    result.has(label) == (added.has(label) or ((old kept).has(label) and not displaced.has(label)))
+  }
+
+  kept.retain(label => not displaced.has(label))
+  kept.union(added)
 }
 
 fn check_removed(labels: Reasons, removed: Set<Text>) fails Refusal {

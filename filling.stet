@@ -95,7 +95,6 @@ fn Rules.first_that_fits(
   claim result == offered.first_where(label => @has_room_for(labels, label))
 
   for at, label in offered {
-    invariant clashes.are_in(@groups)
     invariant every earlier in offered[..at] { not @has_room_for(labels, earlier) }
 
     newcomers = @implications.consequences(label).filter(brought => not labels.has(brought))
@@ -116,6 +115,5 @@ fn Rules.take_default(self, group: Str, label: Str, edit labels: Reasons, edit h
   @groups.add_holders(edit holders, consequences.filter(brought => not labels.has(brought)))
   add_default(edit labels, group, label, consequences)
   prove @groups.has_no_rivals(labels)
-  prove every id, holder in holders { labels.has(holder) and @groups.has(id, holder) }
   proof sole_labels_are_holders(@groups, labels, holders)
 }

@@ -72,9 +72,6 @@ pub proof fn no_group_overrides_one_that_refuses(
   newcomer_is_vetoed(asked, id, holder)
   if rules.apply(chosen, add, remove) returns outcome {
     choices_give_their_labels(rules, outcome.set)
-    prove every label: Text {
-      is_chosen(outcome.set.reasons, label) == asked.chooses(label)
-    }
 
     prove if asked.leaves(holder) { outcome.set.reasons.has(holder) }
   }

@@ -90,7 +90,6 @@ fn Rules.in_declared_order(self, take conflicts: Map<Text, Conflict>) -> List<Un
     }
 
     invariant every earlier in sources[..at] { not conflicts.has(earlier) }
-    invariant listed.all_distinct(found => found.label)
 
     conflict = conflicts.swap_remove(label) else continue
     listed.push(Unusable { label, cause: :conflict(conflict) })

@@ -14,8 +14,6 @@ proof fn required_groups_agree(rules: Rules, declared: [Rule]) {
         not (names_group(declared[i], name) and names_group(declared[j], name))
       }
     }
-  } by {
-    two_rules_make_a_duplicate(declared, name, j, i)
   }
 
   prove every rule in declared {
@@ -24,12 +22,5 @@ proof fn required_groups_agree(rules: Rules, declared: [Rule]) {
         declares_group(rules.renames, rule, group)
       }
     }
-  }
-}
-
-proof fn two_rules_make_a_duplicate(declared: [Rule], name: Text, first: Int, second: Int) {
-  require 0 <= first < second < declared.size
-  claim if names_group(declared[first], name) and names_group(declared[second], name) {
-    is_duplicate_group(declared, name)
   }
 }

@@ -64,10 +64,6 @@ proof fn first_rules_take_same_defaults(rules: Rules, ours: [Text], theirs: [Tex
     prove every label: Text {
       rules.fits(ours, earlier, label) == rules.fits(theirs, earlier, label)
     }
-
-    prove rules.occupies(ours, earlier, offered.group)
-      == rules.occupies(theirs, earlier, offered.group)
-    prove rules.next_default(offered, ours, earlier) == rules.next_default(offered, theirs, earlier)
   }
 }
 
@@ -107,11 +103,6 @@ proof fn one_default_more(
   require rules.is_filled(before, chosen, earlier)
     and rules.is_one_default_more(labels, before, next)
   claim rules.is_filled(labels, chosen, earlier + [next])
-
-  prove every label: Text {
-    rules.gives(chosen, earlier + [next], label)
-      == (rules.gives(chosen, earlier, label) or rules.implications.leads_to(next.label, label))
-  }
 }
 
 proof fn sole_labels_are_holders(exclusions: Groups, labels: Reasons, holders: Holders) {
@@ -139,7 +130,6 @@ proof fn room_agrees(
     rules.has_room_for(labels, label) == rules.fits(chosen, taken, label)
   }
 
-  prove every label: Text { labels.has(label) == rules.gives(chosen, taken, label) }
   prove every id, holder in holders { labels.has(holder) and rules.groups.has(id, holder) }
 }
 
@@ -229,11 +219,4 @@ proof fn reasons_name_the_groups(rules: Rules, chosen: [Text], labels: Reasons, 
   }
 
   prove every source in taken { is_default_for(labels, source.label, source.group) }
-  prove every source in taken {
-    if rules.implications.leads_to(source.label, label) {
-      reasons.comes_with(labels, label, source.group)
-    }
-  }
-
-  prove rules.gives(chosen, taken, label)
 }

@@ -41,8 +41,6 @@ proof fn full_groups_take_no_defaults(rules: Rules, chosen: [Text]) {
     rules.ends_up_with(chosen, label) == rules.follows_from(chosen, label)
   }
 
-  prove every offered in rules.defaults { rules.occupies(chosen, [], offered.group) }
-
   occupied_groups_take_none(rules, chosen, rules.defaults.size)
 }
 
@@ -69,8 +67,6 @@ proof fn choices_give_their_labels(rules: Rules, set: LabelSet) {
         set.reasons.has(label)
       }
     }
-  } by {
-    prove source == label or is_implied_by(set.reasons, label, source)
   }
 }
 
@@ -115,7 +111,6 @@ proof fn full_set_stays_consistent(rules: Rules, plain: Rules, set: LabelSet) {
   claim rules.is_consistent(set)
 
   spec chosen = set.choices.keys()
-  prove plain.defaults_taken(chosen).size == 0
   prove every label: Text { set.reasons.has(label) == rules.follows_from(chosen, label) }
   full_groups_take_no_defaults(rules, chosen)
 }
@@ -129,16 +124,13 @@ proof fn defaults_add_no_fault(asked: Edit, plain: Edit) {
 
   prove every label: Text { asked.holds(label) == plain.holds(label) }
   prove every label: Text { asked.brings_in(label) == plain.brings_in(label) }
-  prove every contest: Contest { asked.causes(contest) == plain.causes(contest) }
   prove every label: Text {
     every contest: Contest { asked.drops(label, contest) == plain.drops(label, contest) }
   }
 
   prove every label: Text { asked.displaces(label) == plain.displaces(label) }
   prove every label: Text { asked.leaves(label) == plain.leaves(label) }
-  prove asked.brings_in_rivals() == plain.brings_in_rivals()
   prove asked.is_vetoed() == plain.is_vetoed()
-  prove asked.leaves_rivals() == plain.leaves_rivals()
 
   choices_give_what_is_left(asked)
   choices_give_what_is_left(plain)
