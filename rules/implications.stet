@@ -1,7 +1,5 @@
 // Which labels imply which, and all that follows from a label. Implications may form cycles.
 
-import graph
-
 pub type Implications { direct: Map<Text, List<Text>> }
 
 pub fn Implications.new() -> Implications {
@@ -59,7 +57,23 @@ pub fn Implications.all_consequences(self, starts: [Text]) -> Set<Text> {
 
   claim every label in result { starts.has(label) or @is_implied(label) }
 
-  found = graph.reachable<Text>(starts, label => @direct.get(label) else [])
+  // `graph.reachable` would copy each label's list, which makes an edit about a fifth slower.
+  var found = Set.of(starts), searched = 0
+  while searched < found.size {
+    decreases Size.max_items() - searched
+    invariant 0 <= searched <= found.size
+    invariant every start in starts { found.has(start) }
+    invariant @is_chain(starts, found.keys())
+    invariant every at in 0..searched {
+      every to: Text {
+        if @has(found.keys()[at], to) { found.has(to) }
+      }
+    }
+
+    if @direct.get(found.key_at(searched)) is some(implied) { found.extend(implied) }
+    searched += 1
+  }
+
   proof chain_is_forced(self, starts, found.keys())
   prove every from in found {
     every to: Text {
@@ -141,11 +155,15 @@ pub spec fn Implications.leads_to(self, from: Str, to: Str) -> Bool {
   }
 }
 
-proof fn chain_is_forced(implications: Implications, starts: [Text], labels: [Text]) {
-  require every at, label in labels {
-    starts.has(label) or any earlier in 0..at { implications.has(labels[earlier], label) }
+// Whether each of these labels is a start, or is implied by an earlier one.
+spec fn Implications.is_chain(self, starts: [Text], labels: [Text]) -> Bool {
+  every at, label in labels {
+    starts.has(label) or any earlier in 0..at { @has(labels[earlier], label) }
   }
+}
 
+proof fn chain_is_forced(implications: Implications, starts: [Text], labels: [Text]) {
+  require implications.is_chain(starts, labels)
   claim every label in labels {
     any start in starts { implications.leads_to(start, label) }
   }
