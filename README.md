@@ -31,7 +31,8 @@ refused: high is still implied by outage
 ```
 
 **Save `set.chosen()`, and pass that to the next edit.** `set.labels()` is for showing and searching.
-If you passed it back, every implied label would become a choice. demo/main.stet is a longer example.
+If you passed it back, every implied label and default would become a choice. demo/main.stet is a
+longer example.
 
 ## Rules
 | Rule | Meaning |
@@ -39,7 +40,8 @@ If you passed it back, every implied label would become a choice. demo/main.stet
 | `:implies(a, b)` | A set that has `a` has `b`. Implications may form chains and cycles. |
 | `:excludes(a, b, policy)` | No set has both. This is a group of two, named `a/b`. |
 | `:at_most_one(group, labels, policy)` | No set has two of these. A label may be in several groups. |
-| `:exactly_one(group, labels, policy)` | Every set has just one of these, chosen or implied. |
+| `:exactly_one(group, labels, policy)` | Every set has just one of these, chosen, implied or by default. |
+| `:defaults(group, labels)` | If this required group would be empty, it takes the first of these that fits. See below. |
 | `:retired(name, replacement)` | The name means its replacement in choices, edits and other rules. |
 
 A label is any text, compared exactly, and needn't be declared. To keep rules in a file, put a
@@ -62,7 +64,7 @@ A group's policy applies when an edit adds or implies a rival of the label that 
 | `rules.unusable()` | An `Unusable` for each label that its own implications rule out, with the `label` and the `cause`. See below. |
 | `rules.current_name(name)` | The label that a name means today. |
 | `set.has(label)`, `set.labels()`, `set.chosen()` | What's in a set, by current names. |
-| `set.reasons` | A Map from each label to its `Reason`: `is_chosen`, and the chosen labels that it's `implied_by`. |
+| `set.reasons` | A Map from each label to its `Reason`: `is_chosen`, the chosen labels that it's `implied_by`, any group that it's the `default_for`, and the other defaults in use that it's `implied_by_defaults`. |
 | `set == other` | Whether two sets have the same labels for the same reasons, in any order. |
 
 `check` and `apply` fail with a `Refusal`, which you can print or match on. An edit is accepted or
@@ -72,12 +74,50 @@ refused as a whole. If saved choices fail `check` after the rules change, `apply
 |-|-|
 | `:still_implied(label, by)` | The chosen labels in `by` imply a label that was removed. |
 | `:conflict(conflict)` | Two rivals would be together. It has the `group`, and the label and reason of the `first` and `second`. |
+| `:comes_with_default(label, groups)` | No choice implies a label that was removed, but the defaults of these groups would bring it. |
 | `:missing(group, options)` | A group that needs exactly one label would have none. |
 | `:added_and_removed(label)` | The edit contradicts itself. |
 
 `check` and `apply` follow each choice's implications separately, and look at each group of the labels
 that they find. In a tree of a million labels, an edit took about 8 µs. A label with 5,000 rivals
 made it 70 µs.
+
+## Defaults
+```stet
+rules = Rules.new([
+  :exactly_one("status", ["open", "closed"], :refuse),
+  :defaults("status", ["open"]),
+  :implies("open", "active"),
+])
+
+for label, reason in rules.check(["bug"]).reasons { Console.print("{label}: {reason}") }
+```
+```text
+bug: chosen
+open: default for status
+active: implied by default open
+```
+
+`check` and `apply` first settle the choices and what they imply. Then they take each group with
+defaults once, in the order of the `:defaults` rules. A group that has a label by then is left alone.
+Any other takes its first default that *fits*: with all that it implies and all that's in the set so
+far, it makes no two rivals. A required group that's still empty at the end is refused as `:missing`.
+
+- A default in use isn't chosen, so it isn't saved. Adding it makes it chosen.
+- Policies look only at choices. A default gives way to any addition that clashes with it, even in a
+  group that refuses. It isn't reported as displaced, and it returns when there's room.
+- Removing a label that a default would bring is refused, as in "active comes with the default for
+  status". To be rid of it, add another of the group's options.
+- Rules are refused with `:no_required_group`, `:no_defaults`, `:not_an_option` or `:defaults_twice`,
+  unless each `:defaults` rule gives a different required group one or more of its own options.
+
+**An earlier default is never reconsidered,** so a group can be missing even though other defaults would
+have filled every group. Say that `priority` defaults to `normal`, and then `status` to `open`, which
+implies `low`. `normal` is taken first, so `status` is missing. Put the rule for `status` first instead.
+
+Filling 20,000 groups whose defaults each imply two labels took about 0.1 seconds, and a million took 5
+seconds. The implications of each default that's tried are followed separately, so 5,000 defaults that
+each imply 5,000 labels took about 10 seconds.
 
 ## Unusable labels
 Labels *clash* if they, with all that they imply, include two rivals. `unusable` lists a label for one
@@ -117,11 +157,12 @@ It's slow if a long search has to be made for each of many groups or options:
 
 ## What's proved
 These hold for all rules and inputs, for calls that return. They rely on the claims of Stet's own
-libraries, such as `graph.reachable`. `stet prove --list-claims` prints them as they're written.
+library. `stet prove --list-claims` prints them as they're written.
 
 **Rules**
 - Rules are refused exactly when they have one of the mistakes in `BadRule`, and for one that they have.
-- The implications, groups and retired names in use are the ones that were declared.
+- The implications, groups and retired names in use are the ones that were declared. So are the
+  defaults, in the same order.
 
 **Unusable labels**
 - `unusable` lists exactly the labels that clash by themselves, or with every option of a required group
@@ -134,32 +175,48 @@ libraries, such as `graph.reachable`. `stet prove --list-claims` prints them as 
 **Sets**
 - A set from `check` or `apply` has all that its labels imply, no two rivals, a label from each
   required group, and no retired name.
-- Each label is chosen or follows from a choice, so it disappears with its last support. Its reason
-  names exactly the other choices that imply it.
-- `check` keeps every choice, and refuses only choices whose set would break a group's rule.
-- Under the same rules, `check` accepts a set's `chosen()`, and gives the same labels and choices.
-- Two sets are `==` exactly when they have the same choices, and those imply the same labels.
+- Each label is a choice or a default in use, or follows from one, so it disappears with its last
+  support. Its reason names exactly the other choices that imply it, the other defaults in use that do,
+  and any group that took it as its default.
+- `check` keeps every choice, and refuses only choices whose set, with its defaults, would break a
+  group's rule.
+- Under the same rules, `check` accepts a set's `chosen()`, and gives an equal set.
+- Two sets are `==` exactly when they have the same labels, and agree on every part of each reason.
+
+**Defaults**
+- The defaults in use are exactly those that the steps under "Defaults" above take. defaulting.stet
+  defines them.
+- A default in use is never in `chosen()`.
+- A check or edit that's accepted without the default rules is accepted with them, with an equal set
+  and the same choices displaced. One that's refused for anything but a missing group gets the same kind
+  of refusal.
 
 **Edits**
 - `apply` accepts an edit exactly when it has none of these faults, and otherwise refuses it for the
   first that it has. meaning.stet defines them.
   1. A label is both added and removed.
   2. The additions, with their implications, include two rivals.
-  3. A removed label would still be implied.
+  3. A removed label would still be implied by a choice.
   4. The additions bring in a rival of a label that a `:refuse` group holds after the removals, or the
-     set would be left with two rivals.
-  5. A required group would be left empty.
+     choices would be left giving two rivals.
+  5. A removed label would come with a default.
+  6. A required group would be left empty, even after the defaults.
 - After an accepted edit, what was added is chosen and what was removed is gone. Nothing else becomes
   chosen, and every other choice stays unless it's reported as displaced.
 - The displaced choices are exactly those that the policies drop. Each is reported with a group whose
   policy drops it, and the rival that the edit brought in, which it can't stand with.
-- If doing just what was asked leaves a valid set, the edit is accepted and displaces nothing.
-- No other group's policy lets a newcomer into a `:refuse` group that holds a label after the removals.
+- If doing just what was asked leaves a valid set with no need of defaults, the edit is accepted and
+  displaces nothing.
+- If the choices give a `:refuse` group a label after the removals, no other group's policy lets a
+  choice bring a newcomer into it. It takes a default only if all the choices behind that label are
+  displaced.
 - `renamed` has exactly the retired names that were passed in, each with what it means today.
 
 **Refusals**
 - `:still_implied` names a removed label, and exactly the choices that would remain and imply it. There's
   at least one, and a choice that the same edit would displace isn't among them.
+- `:comes_with_default` names a removed label, and exactly the groups whose default in use would be it
+  or imply it. There's at least one.
 - A conflict from `check`, `apply` or `unusable` names two different labels of its group, each with
   exactly the choices behind it. For an edit, NOTES.md says which choices count, and if the additions
   bring in just one of the two, that one is `second`.
@@ -170,13 +227,16 @@ None of the package's own lookups can panic.
 
 ## What's only tested
 - The order of each list in a result, and that lists other than `unusable`'s have no repeats.
+- That default rules change nothing in `unusable`'s list, nor in the details of an answer that isn't a
+  missing group, such as which of several conflicts is reported.
 - That the name in `:retired_in_cycle` is on the cycle. It's proved that its replacements never end.
 - The wording of messages, and reading rules from JSON.
 - That calls end, and are quick on 100,000 rules of a dozen shapes, apart from the slow cases above.
-  `unusable` is also tried on those shapes with a required group of 50,000 options.
+  `unusable` is also tried on those shapes with a required group of 50,000 options, and filling on
+  50,000 groups.
 
-The tests are examples, and a comparison with a plain model on 2,000 random sets of rules, and
-1,000 more for `unusable`.
+The tests are examples, and a comparison with a plain model on 2,000 random sets of rules, 2,000 more
+with defaults, and 1,000 more for `unusable`.
 
 Nothing is promised about which is reported of several faults of one kind, several mistakes in the
 rules, several conflicts of one unusable label, several groups that one label rules out, or several
