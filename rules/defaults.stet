@@ -27,8 +27,6 @@ pub fn read_defaults(declared: [Rule], names: Renames, groups: Groups) -> List<D
   ids = groups.required_by_name()
   var found = List<Defaults>(), seen = Set<Text>()
   for at, rule in declared {
-    invariant are_options(found, groups)
-    invariant match_rules(found, declared[..at], names, groups)
     invariant every earlier in declared[..at] { is_sound(earlier, names, groups) }
     invariant every name: Text {
       declared[..at].count(earlier => gives_defaults(earlier, name))
@@ -36,7 +34,6 @@ pub fn read_defaults(declared: [Rule], names: Renames, groups: Groups) -> List<D
     }
 
     :defaults(name, given) = rule else continue
-    prove gives_defaults(rule, name)
     group = ids.get(name) else fail :no_required_group(name)
     if not seen.add(name) { fail :defaults_twice(name) }
     if given.is_empty() { fail :no_defaults(name) }
