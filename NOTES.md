@@ -1,12 +1,5 @@
 # Notes
 
-## Open questions
-- Should a group that refuses take its default when another group displaces its choice? Say that
-  `closed` is chosen, and adding `reopened` displaces it through an `:excludes`. `status` is then empty,
-  and takes `open`, though adding `open` in the same edit would be refused. Before defaults, no new label
-  could get into `status` that way. For now the edit is accepted and `closed` is reported as displaced,
-  since policies look only at choices.
-
 ## What must always hold
 1. An accepted set has everything that its labels imply.
 2. An accepted set never has two labels that exclude each other, and has one from each group that
@@ -42,6 +35,8 @@
   rules. If it's still empty, it takes its first default that doesn't clash with the set so far, if any.
 - A default in use isn't chosen, and policies don't see it. It gives way to any addition that clashes
   with it, isn't reported as displaced, and returns when there's room.
+- A group that refuses takes its default once another group has displaced its choice, though adding
+  that default in the same edit would be refused.
 - A removal never makes a group skip a default. If defaults would bring a removed label, the edit is
   refused, even if the label wasn't there before.
 - Chosen labels are listed oldest first, then those that they imply, then those that only defaults bring.
