@@ -1,5 +1,12 @@
 # Notes
 
+## Open questions
+- What should a reset do when another choice implies the group's label? Say that `outage` is saved and
+  implies `high`. Resetting `priority` can't take `high` out (rule 1) or drop `outage` (rule 5). For now
+  it's refused as a removal is, with "high is still implied by outage", even if the implied label is
+  the group's default. The other answer is to accept the edit and leave `high`, so that the button would
+  seem to do nothing.
+
 ## What must always hold
 1. An accepted set has everything that its labels imply.
 2. An accepted set never has two labels that exclude each other, and has one from each group that
@@ -8,8 +15,8 @@
    reason says which.
 4. A label that I remove is gone, or else I'm refused and told which of my choices still imply it. If
    none does, I'm told which groups' defaults in use bring it.
-5. A label that I chose stays until I remove it, or add something that can't stand with it and the
-   group's policy lets it go. I'm told when that happens.
+5. A label that I chose stays until I remove it, reset a group that it's in, or add something that can't
+   stand with it and the group's policy lets it go. I'm told when it's displaced.
 6. A retired name is never in a set. It means its replacement wherever I use it.
 7. A label that some accepted set has is never reported as unusable.
 8. Labels *clash* if they, with all that they imply, include two rivals. A label is reported as
@@ -17,8 +24,10 @@
    don't all clash by themselves. It's reported once, by its current name, and what its entry says is
    true.
 9. Defaults only fill gaps. A check or edit that's accepted without the default rules, or refused for
-   anything but a missing group, gets the same answer with them.
+   anything but a missing group, gets the same answer with them. An edit with resets is apart from this,
+   since it's always refused without them.
 10. Checking an accepted set's saved choices under the same rules gives an equal set.
+11. After an accepted reset, none of the group's options is saved, unless the same edit added it.
 
 ## Other rules
 - A group has one of three policies: refuse the newcomer, displace a rival unless it's still implied,
@@ -39,11 +48,18 @@
   that default in the same edit would be refused.
 - A removal never makes a group skip a default. If defaults would bring a removed label, the edit is
   refused, even if the label wasn't there before.
+- A reset takes every saved option of its group out of the choices, with the removals and before the
+  additions. None is reported as displaced. One that the edit adds again counts as newly chosen.
+- A reset is refused if a choice that stays implies one of the group's options, unless the additions
+  bring in that option too. As with a removal, a choice that the edit displaces doesn't stay, but
+  policies still see what it implies.
+- Only a required group with defaults can be reset. Its name isn't a label, so it's never renamed.
 - Chosen labels are listed oldest first, then those that they imply, then those that only defaults bring.
 - `renamed` has each retired name once: the saved ones, then the added, then the removed.
-- An edit with several faults is refused for the first of these: a label that's both added and
-  removed, rivals among the additions, a removed label that's still implied, any other conflict, a
-  removed label that comes with a default, and a missing group.
+- An edit with several faults is refused for the first of these: a name to reset that has no default
+  (the first such), a label that's both added and removed, rivals among the additions, a removed or
+  reset label that's still implied, any other conflict, a removed label that comes with a default, and
+  a missing group.
 - In a conflict, a rival that the additions bring in is blamed on them alone. Any other is blamed on
   the choices that the edit would leave. If none of those gives it, as when a group refuses and another
   displaces, it's blamed on the choices that would have been displaced.
