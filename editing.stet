@@ -1,14 +1,20 @@
-// Applies a user's additions and removals to their choices.
+// Applies a user's additions, removals and resets to their choices.
 
 part of labelsets
 
 // The set after an edit, and what was done to the user's choices that they didn't ask for.
 pub data Outcome { set: LabelSet, displaced: List<Displaced>, renamed: List<Renamed> }
 
-// Adds and removes labels in one step, which is accepted or refused as a whole. Only the result has
-// to satisfy the rules, so an edit can mend choices that were saved under older ones.
-pub fn Rules.apply(self, chosen: [Text], add: [Text] = [], remove: [Text] = []) -> Outcome
-    fails Refusal {
+// Adds and removes labels, and resets groups to their defaults, in one step, which is accepted or
+// refused as a whole. Only the result has to satisfy the rules, so an edit can mend choices that
+// were saved under older ones.
+pub fn Rules.apply(
+  self,
+  chosen: [Text],
+  add: [Text] = [],
+  remove: [Text] = [],
+  reset: [Text] = [],
+) -> Outcome fails Refusal {
   spec asked = Edit { rules: self, chosen, add, remove }
 
   // An edit is accepted unless it has a fault, and is refused for the first kind that it has.
@@ -80,6 +86,7 @@ pub fn Rules.apply(self, chosen: [Text], add: [Text] = [], remove: [Text] = []) 
       and every label in options { not asked.ends_up_with(label) }
   }
 
+  emptied = Resets.new(@groups, @defaults, reset)
   added = @renames.current_set(add)
   removed = @renames.current_set(remove)
   prove every label: Text { removed.has(label) == asked.removes(label) }
@@ -89,7 +96,8 @@ pub fn Rules.apply(self, chosen: [Text], add: [Text] = [], remove: [Text] = []) 
 
   prove not any label: Text { asked.removes(label) and asked.adds(label) }
 
-  kept = @renames.current_set(chosen).difference(removed)
+  var kept = @renames.current_set(chosen).difference(removed)
+  emptied.take_out(@groups, edit kept)
   incoming = explain(@implications, added)
   proof additions_agree(asked, incoming)
 
@@ -111,8 +119,9 @@ pub fn Rules.apply(self, chosen: [Text], add: [Text] = [], remove: [Text] = []) 
   proof contest_reports_agree(asked, contested, labels)
   proof old_conflicts_agree(asked, contested, labels)
 
-  // A removal that fails may leave a conflict too, so it's reported first, as the cause.
+  // A removal or reset that fails may leave a conflict too, so it's reported first, as the cause.
   check_removed(labels, removed)
+  emptied.check(@groups, labels, contested.incoming)
   contested.check(@groups, labels)
   proof filling_agrees(asked, remaining)
   Outcome {

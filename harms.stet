@@ -187,6 +187,7 @@ spec fn are_same_kind(before: Refusal, after: Refusal) -> Bool {
     :still_implied(_, _) => after is :still_implied(_, _)
     :added_and_removed(_) => after is :added_and_removed(_)
     :comes_with_default(_, _) => after is :comes_with_default(_, _)
+    :no_default(_) => after is :no_default(_)
   }
 }
 

@@ -31,6 +31,7 @@ import ./rules/reasons {
 }
 import ./rules/refusal
 import ./rules/renames { Renames }
+import ./rules/resets { Resets }
 import ./rules/rivalries { Rivalries }
 import ./rules/rule
 

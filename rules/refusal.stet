@@ -13,6 +13,8 @@ pub type Refusal =
   | added_and_removed(label: Text)
   // No choice implies a removed label, but the defaults of these groups would put it in the set.
   | comes_with_default(label: Text, groups: List<Text>)
+  // An edit would reset this name, but no required group with defaults has it.
+  | no_default(group: Text)
 
 // If an edit's additions bring in just one of the rivals, that one is `second`. The reason for a
 // rival that they bring in names only additions.
@@ -29,6 +31,7 @@ Refusal is Shown {
       :still_implied(label, by) => "{label} is still implied by {by.join(", ")}"
       :added_and_removed(label) => "{label} is both added and removed"
       :comes_with_default(label, groups) => "{label} comes with the default for {groups.join(", ")}"
+      :no_default(group) => "{group} has no default"
     }
   }
 }
