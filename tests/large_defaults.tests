@@ -51,3 +51,15 @@ test "one group can have very many defaults" {
   rules = Rules.new(pairs + [:exactly_one("all", options, :refuse), :defaults("all", options)])
   expect rules.check(["spoiler"]).labels() == ["spoiler", "option{count - 1}"]
 }
+
+test "very many groups can be reset at once" {
+  rules = many_groups()
+  expect rules.apply(numbered("second"), reset: numbered("group")).set == rules.check([])
+}
+
+test "a group with very many saved options can be reset, however often it's named" {
+  options = numbered("option")
+  rules = Rules.new([:exactly_one("all", options, :refuse), :defaults("all", ["option7"])])
+  set = rules.apply(options, reset: options.map(_ => "all")).set
+  expect set.chosen() == [] and set.labels() == ["option7"]
+}

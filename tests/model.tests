@@ -78,6 +78,10 @@ fn Model.unfilled(self, labels: [Text]) -> List<Group> {
   @groups().filter(group => group.is_required and not labels.any(label => group.labels.has(label)))
 }
 
+fn Model.groups_with_defaults(self) -> List<Text> {
+  @declared.filter_map(rule => if rule is :defaults(name, _) { some(name) } else { none })
+}
+
 data Taken { group: Text, label: Text }
 
 // Returns the defaults that come into use with these choices, in order.
@@ -198,6 +202,7 @@ fn Model.other_conflicts(self, kept: [Text], added: [Text], chosen: [Text]) -> L
 
 // These are in the order that NOTES.md gives.
 type Fault =
+  | no_default
   | added_and_removed
   | rival_additions
   | still_implied
@@ -213,9 +218,10 @@ data Prediction {
   faults: List<(Fault, Refusal)>,
 }
 
-fn Model.predict(self, before: [Text], add: [Text], remove: [Text]) -> Prediction {
+fn Model.predict(self, before: [Text], add: [Text], remove: [Text], reset: [Text]) -> Prediction {
   (added, removed) = (@all_current(add), @all_current(remove))
-  kept = @all_current(before).filter(label => not removed.has(label))
+  taken_out = @groups().filter(group => reset.has(group.name)).flat_map(group => group.labels)
+  kept = @all_current(before).filter(label => not removed.has(label) and not taken_out.has(label))
   incoming = @closure(added)
   displaced = kept.filter(label => not @displacements(label, incoming).is_empty())
   chosen = @all_current(kept.filter(label => not displaced.has(label)) + added)
@@ -224,6 +230,16 @@ fn Model.predict(self, before: [Text], add: [Text], remove: [Text]) -> Predictio
   labels = @closure(chosen + taken.map(source => source.label))
 
   var faults = List<(Fault, Refusal)>()
+  if reset.first_where(name => not @groups_with_defaults().has(name)) is some(name) {
+    faults.push((:no_default, :no_default(name)))
+  }
+
+  for label in taken_out {
+    if settled.has(label) and not incoming.has(label) {
+      faults.push((:still_implied, :still_implied(label, @supports(chosen, label))))
+    }
+  }
+
   for label in removed {
     if added.has(label) { faults.push((:added_and_removed, :added_and_removed(label))) }
     if settled.has(label) {
@@ -282,14 +298,21 @@ fn Prediction.endings(self) -> List<Text> {
 }
 
 // Checks some random choices, and then edits them a dozen times. Counts how the edits ended.
-fn Model.compare_calls(self, rules: Rules, edit rng: random.Rng, edit endings: Map<Text, Int>) {
+fn Model.compare_calls(
+  self,
+  rules: Rules,
+  edit rng: random.Rng,
+  edit endings: Map<Text, Int>,
+  with_resets: Bool = false,
+) {
   // These needn't make a valid set, as if they'd been saved under other rules.
   var chosen = some_names(edit rng, 0, 3)
-  predicted = @predict(chosen, [], [])
+  predicted = @predict(chosen, [], [], [])
   @expect_set(rules.check(chosen), predicted) catch refusal { predicted.expect_refusal(refusal) }
 
   for _ in 0..12 {
-    for ending in @compare_edit(rules, edit chosen, edit rng) { endings.increment(ending) }
+    reset: List<Text> = if with_resets { @some_resets(edit rng) } else { [] }
+    for ending in @compare_edit(rules, edit chosen, reset, edit rng) { endings.increment(ending) }
   }
 }
 
@@ -307,12 +330,13 @@ fn Model.compare_edit(
   self,
   rules: Rules,
   edit chosen: List<Text>,
+  reset: [Text],
   edit rng: random.Rng,
 ) -> List<Text> {
   add = some_names(edit rng, 0, 2)
   remove = some_names(edit rng, 0, 2)
-  predicted = @predict(chosen, add, remove)
-  outcome = rules.apply(chosen, add, remove) catch refusal {
+  predicted = @predict(chosen, add, remove, reset)
+  outcome = rules.apply(chosen, add, remove, reset) catch refusal {
     predicted.expect_refusal(refusal)
     return predicted.endings()
   }
@@ -335,6 +359,15 @@ fn any_name(edit rng: random.Rng) -> Text { names[rng.below(names.size)] }
 fn some_names(edit rng: random.Rng, least: Size, most: Size) -> List<Text> {
   count = least + rng.below(most - least + 1)
   List.filled_by(count, _ => any_name(edit rng))
+}
+
+// Returns up to two names, most of which can be reset. The others may be those of other groups.
+fn Model.some_resets(self, edit rng: random.Rng) -> List<Text> {
+  known = @groups_with_defaults()
+  count = rng.below(3)
+  List.filled_by(count, _ => {
+    if rng.below(10) == 0 { "group{rng.below(8)}" } else { known[rng.below(known.size)] }
+  })
 }
 
 fn any_rule(edit rng: random.Rng, number: Int) -> Rule {
@@ -365,7 +398,10 @@ test "checks, edits and unusable labels all agree with the model" {
     model.compare_calls(rules, edit rng, edit endings)
   }
 
-  expect_all_endings(endings, Fault.all.filter(fault => fault != :comes_with_default))
+  expect_all_endings(
+    endings,
+    Fault.all.filter(fault => fault is not :comes_with_default | :no_default),
+  )
 }
 
 // Returns some random rules, and up to three required groups with defaults, in any order.
@@ -383,9 +419,10 @@ fn rules_with_defaults(edit rng: random.Rng) -> List<Rule> {
   declared
 }
 
-test "rules with defaults agree with the model" {
+test "rules with defaults agree with the model, with and without resets" {
   set_time_limit(120s)
 
+  with_resets = each(false, true)
   var endings = Map<Text, Int>()
   for seed in 0..2000 {
     var rng = random.new(seed)
@@ -394,10 +431,10 @@ test "rules with defaults agree with the model" {
 
     rules = Rules.new(model.declared)
     model.expect_unusable(rules.unusable(), among: names)
-    model.compare_calls(rules, edit rng, edit endings)
+    model.compare_calls(rules, edit rng, edit endings, with_resets)
   }
 
-  expect_all_endings(endings, Fault.all)
+  expect_all_endings(endings, Fault.all.filter(fault => with_resets or fault != :no_default))
 }
 
 // Writes out every part of an edit's answer, in order. Returns none if a group is missing.

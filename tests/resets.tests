@@ -1,4 +1,4 @@
-import labelsets { Displaced, LabelSet, Renamed, Rule, Rules }
+import labelsets { LabelSet, Renamed, Rule, Rules }
 
 const declared: List<Rule> = [
   :exactly_one("priority", ["low", "normal", "high"], :displace),
