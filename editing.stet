@@ -15,11 +15,12 @@ pub fn Rules.apply(
   remove: [Text] = [],
   reset: [Text] = [],
 ) -> Outcome fails Refusal {
-  spec asked = Edit { rules: self, chosen, add, remove }
+  spec asked = Edit { rules: self, chosen, add, remove, reset }
 
   // An edit is accepted unless it has a fault, and is refused for the first kind that it has.
   claim match asked.first_fault() {
     none => succeeds
+    some(:no_default) => fails :no_default(_)
     some(:added_and_removed) => fails :added_and_removed(_)
     some(:rival_additions | :other_conflict) => fails :conflict(_)
     some(:still_implied) => fails :still_implied(_, _)
@@ -66,9 +67,9 @@ pub fn Rules.apply(
     }
   }
 
-  // A refused removal blames exactly the choices that would remain and imply the label.
+  // A refused removal or reset blames exactly the choices that would remain and imply the label.
   claim if fails :still_implied(label, by) {
-    asked.removes(label) and by.size > 0 and every source: Text {
+    asked.takes_out(label) and by.size > 0 and every source: Text {
       by.has(source) == (asked.chooses(source) and @implications.leads_to(source, label))
     }
   }
@@ -79,6 +80,7 @@ pub fn Rules.apply(
   }
 
   // Every other refusal is true of the edit too.
+  claim if fails :no_default(name) { reset.first_where(given => not @can_reset(given)) == name }
   claim if fails :added_and_removed(label) { asked.adds(label) and asked.removes(label) }
   claim if fails :conflict(conflict) { asked.has_conflict(conflict) }
   claim if fails :missing(group, options) {
@@ -122,6 +124,8 @@ pub fn Rules.apply(
   // A removal or reset that fails may leave a conflict too, so it's reported first, as the cause.
   check_removed(labels, removed)
   emptied.check(@groups, labels, contested.incoming)
+  prove not any label: Text { asked.takes_out(label) and asked.leaves(label) }
+
   contested.check(@groups, labels)
   proof filling_agrees(asked, remaining)
   Outcome {

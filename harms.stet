@@ -10,24 +10,28 @@ pub proof fn a_harmless_edit_is_taken_as_it_is(
   chosen: List<Text>,
   add: List<Text>,
   remove: List<Text>,
+  reset: List<Text>,
 ) {
-  spec asked = Edit { rules, chosen, add, remove }
+  spec asked = Edit { rules, chosen, add, remove, reset }
 
   require asked.is_harmless()
 
-  claim not (rules.apply(chosen, add, remove) fails)
-  claim if rules.apply(chosen, add, remove) returns outcome { outcome.displaced.is_empty() }
+  claim not (rules.apply(chosen, add, remove, reset) fails)
+  claim if rules.apply(chosen, add, remove, reset) returns outcome { outcome.displaced.is_empty() }
 
   harmless_edit_has_no_fault(asked)
-  if rules.apply(chosen, add, remove) returns outcome and outcome.displaced.first() is some(lost) {
+  if rules.apply(chosen, add, remove, reset) returns outcome
+      and outcome.displaced.first() is some(lost) {
     prove asked.displaces(lost.label)
   }
 }
 
 spec fn Edit.is_harmless(self) -> Bool {
-  @rules.allow(label => @holds(label) or @brings_in(label)) and every label: Text {
-    if @removes(label) { not @holds(label) and not @brings_in(label) }
-  }
+  @rules.allow(label => @holds(label) or @brings_in(label))
+    and (every name in @reset { @rules.can_reset(name) })
+    and every label: Text {
+      if @takes_out(label) { not @holds(label) and not @brings_in(label) }
+    }
 }
 
 // A choice is never displaced if it could stand beside everything that the edit brings in.
@@ -36,8 +40,9 @@ pub proof fn nothing_is_lost_needlessly(
   chosen: List<Text>,
   add: List<Text>,
   remove: List<Text>,
+  reset: List<Text>,
 ) {
-  claim if rules.apply(chosen, add, remove) returns outcome {
+  claim if rules.apply(chosen, add, remove, reset) returns outcome {
     every lost in outcome.displaced {
       outcome.set.has(lost.by) and rules.follows_from(add, lost.by) and any label: Text {
         rules.implications.leads_to(lost.label, label) and rules.groups.are_rivals(label, lost.by)
@@ -46,22 +51,23 @@ pub proof fn nothing_is_lost_needlessly(
   }
 }
 
-// While a choice that isn't removed gives a refusing group a label, no choice gets another into it.
-// Nor does a default, unless another group has displaced every choice that gave the first.
+// While a choice that isn't removed or reset gives a refusing group a label, no choice gets another
+// into it. Nor does a default, unless another group has displaced every choice that gave the first.
 pub proof fn no_group_overrides_one_that_refuses(
   rules: Rules,
   chosen: List<Text>,
   add: List<Text>,
   remove: List<Text>,
+  reset: List<Text>,
   id: GroupId,
   holder: Text,
 ) {
-  spec asked = Edit { rules, chosen, add, remove }
+  spec asked = Edit { rules, chosen, add, remove, reset }
 
   require asked.holds(holder) and rules.groups.has(id, holder)
   require rules.groups.all[id].policy is :refuse
 
-  claim if rules.apply(chosen, add, remove) returns outcome {
+  claim if rules.apply(chosen, add, remove, reset) returns outcome {
     every label: Text {
       if outcome.set.has(label) and rules.groups.has(id, label) {
         asked.holds(label) or (not asked.leaves(label) and not asked.leaves(holder))
@@ -70,7 +76,7 @@ pub proof fn no_group_overrides_one_that_refuses(
   }
 
   newcomer_is_vetoed(asked, id, holder)
-  if rules.apply(chosen, add, remove) returns outcome {
+  if rules.apply(chosen, add, remove, reset) returns outcome {
     choices_give_their_labels(rules, outcome.set)
 
     prove if asked.leaves(holder) { outcome.set.reasons.has(holder) }
@@ -108,7 +114,8 @@ pub proof fn no_default_is_saved(rules: Rules, set: LabelSet) {
 }
 
 // Adding default rules spoils nothing: an edit that was accepted has the same result, and one that
-// was refused for anything but a missing group is refused for the same kind of fault.
+// was refused for anything but a missing group is refused for the same kind of fault. Resets are
+// left out, since they need the default rules.
 pub proof fn defaults_only_fill_gaps_in_edits(
   rules: Rules,
   plain: Rules,

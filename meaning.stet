@@ -3,18 +3,35 @@
 
 part of labelsets
 
-data Edit { rules: Rules, chosen: List<Text>, add: List<Text>, remove: List<Text> }
+data Edit {
+  rules: Rules,
+  chosen: List<Text>,
+  add: List<Text>,
+  remove: List<Text>,
+  reset: List<Text> = [],
+}
 
 spec fn Edit.adds(self, label: Str) -> Bool { @rules.renames.is_named(@add, label) }
 
 spec fn Edit.removes(self, label: Str) -> Bool { @rules.renames.is_named(@remove, label) }
 
-// Whether this is an earlier choice that isn't removed. It may still be displaced.
-spec fn Edit.keeps(self, label: Str) -> Bool {
-  @rules.renames.is_named(@chosen, label) and not @removes(label)
+// Whether this label is an option of a group that's reset.
+spec fn Edit.resets(self, label: Str) -> Bool { resets.is_option_of(@rules.groups, @reset, label) }
+
+// Whether no choice may give this label after the edit. Additions can undo a reset, but not a
+// removal.
+spec fn Edit.takes_out(self, label: Str) -> Bool {
+  @removes(label) or (@resets(label) and not @brings_in(label))
 }
 
-// Whether the set has this label after the removals, and before the additions.
+spec fn Rules.can_reset(self, name: Str) -> Bool { resets.has_default(@groups, @defaults, name) }
+
+// Whether this is an earlier choice that isn't removed or reset. It may still be displaced.
+spec fn Edit.keeps(self, label: Str) -> Bool {
+  @rules.renames.is_named(@chosen, label) and not @removes(label) and not @resets(label)
+}
+
+// Whether the set has this label after the removals and resets, and before the additions.
 spec fn Edit.holds(self, label: Str) -> Bool {
   opaque
   any source: Text {
@@ -91,6 +108,7 @@ spec fn Edit.leaves_rivals(self) -> Bool {
 }
 
 type Fault =
+  | no_default
   | added_and_removed
   | rival_additions
   | still_implied
@@ -100,9 +118,10 @@ type Fault =
 
 // The faults are tried in the order that NOTES.md gives.
 spec fn Edit.first_fault(self) -> Fault? {
+  if any name in @reset { not @rules.can_reset(name) } { return :no_default }
   if any label: Text { @removes(label) and @adds(label) } { return :added_and_removed }
   if @brings_in_rivals() { return :rival_additions }
-  if any label: Text { @removes(label) and @leaves(label) } { return :still_implied }
+  if any label: Text { @takes_out(label) and @leaves(label) } { return :still_implied }
   if @is_vetoed() or @leaves_rivals() { return :other_conflict }
   if any label: Text { @removes(label) and @ends_up_with(label) } { return :comes_with_default }
   if not @rules.fills_groups(@choices()) { return :missing }

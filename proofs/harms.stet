@@ -118,6 +118,7 @@ proof fn full_set_stays_consistent(rules: Rules, plain: Rules, set: LabelSet) {
 proof fn defaults_add_no_fault(asked: Edit, plain: Edit) {
   require plain.rules.is_without_defaults(asked.rules)
   require asked.chosen == plain.chosen and asked.add == plain.add and asked.remove == plain.remove
+  require asked.reset.size == 0 and plain.reset.size == 0
   claim plain.first_fault() is some(:missing) or asked.first_fault() == plain.first_fault()
   claim plain.first_fault() is not some(:comes_with_default)
   claim every label: Text { asked.displaces(label) == plain.displaces(label) }
