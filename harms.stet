@@ -113,6 +113,57 @@ pub proof fn no_default_is_saved(rules: Rules, set: LabelSet) {
   prove every label in set.choices { rules.follows_from(set.choices.keys(), label) }
 }
 
+// A reset is never accepted while the group keeps an old label. An option is saved only if the edit
+// added it, and a choice implies one only if an addition does.
+pub proof fn nothing_outlasts_a_reset(
+  rules: Rules,
+  chosen: List<Text>,
+  add: List<Text>,
+  remove: List<Text>,
+  reset: List<Text>,
+  id: GroupId,
+  option: Text,
+) {
+  require any name in reset { rules.groups.is_required_as(id, name) }
+  require rules.groups.has(id, option)
+
+  claim if rules.apply(chosen, add, remove, reset) returns outcome
+      and outcome.set.chosen() returns saved {
+    saved.has(option) == rules.renames.is_named(add, option)
+  }
+
+  claim if rules.apply(chosen, add, remove, reset) returns outcome {
+    every source: Text {
+      if is_implied_by(outcome.set.reasons, option, source) { rules.follows_from(add, option) }
+    }
+  }
+
+  prove resets.is_option_of(rules.groups, reset, option)
+}
+
+// Resetting groups that no choice gives a label is never refused, and changes nothing.
+pub proof fn a_needless_reset_changes_nothing(rules: Rules, chosen: List<Text>, reset: List<Text>) {
+  spec asked = Edit { rules, chosen, add: [], remove: [], reset }
+
+  require every name in reset { rules.can_reset(name) }
+  require every label: Text {
+    not (asked.resets(label) and rules.follows_from(chosen, label))
+  }
+
+  claim not (rules.check(chosen) succeeds and rules.apply(chosen, [], [], reset) fails)
+  claim if rules.check(chosen) returns before and rules.apply(chosen, [], [], reset) returns after {
+    after.set == before and after.displaced.is_empty()
+  }
+
+  if rules.check(chosen) returns before {
+    needless_reset_has_no_fault(asked)
+    if rules.apply(chosen, [], [], reset) returns after {
+      prove if after.displaced.first() is some(lost) { asked.displaces(lost.label) }
+      choices_decide_the_rest(rules, after.set, before)
+    }
+  }
+}
+
 // Adding default rules spoils nothing: an edit that was accepted has the same result, and one that
 // was refused for anything but a missing group is refused for the same kind of fault. Resets are
 // left out, since they need the default rules.

@@ -17,6 +17,38 @@ proof fn harmless_edit_has_no_fault(asked: Edit) {
   full_groups_take_no_defaults(asked.rules, asked.choices())
 }
 
+proof fn needless_reset_has_no_fault(asked: Edit) {
+  spec rules = asked.rules
+
+  require asked.add.size == 0 and asked.remove.size == 0
+  require every name in asked.reset { rules.can_reset(name) }
+  require every label: Text {
+    not (asked.resets(label) and rules.follows_from(asked.chosen, label))
+  }
+
+  require not rules.has_rivals(label => rules.follows_from(asked.chosen, label))
+  require rules.fills_groups(asked.chosen)
+
+  claim asked.first_fault() is none
+  claim every label: Text { not asked.displaces(label) }
+  claim every label: Text {
+    asked.keeps(label) == rules.renames.is_named(asked.chosen, label)
+  }
+
+  prove every label: Text {
+    asked.keeps(label) == rules.renames.is_named(asked.chosen, label)
+  }
+
+  prove every contest: Contest { not asked.causes(contest) }
+  prove every label: Text { not asked.displaces(label) }
+  prove every label: Text {
+    asked.leaves(label) == rules.follows_from(asked.chosen, label)
+  }
+
+  choices_give_what_is_left(asked)
+  same_labels_take_same_defaults(rules, asked.choices(), asked.chosen)
+}
+
 proof fn newcomer_is_vetoed(asked: Edit, id: GroupId, holder: Text) {
   require holder.size <= Size.max_items()
   require asked.holds(holder) and asked.rules.groups.has(id, holder)
