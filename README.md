@@ -51,7 +51,7 @@ A group's policy applies when an edit adds or implies a rival of the label that 
 
 | Policy | What happens |
 |-|-|
-| `:refuse` | The edit is refused, unless its own removals take the holder away. This wins over other groups' policies. |
+| `:refuse` | The edit is refused, unless its own removals or resets take the holder away. This wins over other groups' policies. |
 | `:displace` | The holder is dropped. If a choice that stays still implies it, the edit is refused. |
 | `:cascade` | The holder is dropped, along with every choice that implies it. |
 
@@ -60,7 +60,7 @@ A group's policy applies when an edit adds or implies a rival of the label that 
 |-|-|
 | `Rules.new(declared)` | Rules to use on any number of sets. It fails with a `BadRule`, such as a cycle of retired names. |
 | `rules.check(chosen)` | The `LabelSet` that these choices make. It displaces nothing. |
-| `rules.apply(chosen, add: […], remove: […])` | An `Outcome`: the new `set`, the choices that were `displaced`, and the names that were `renamed`. |
+| `rules.apply(chosen, add: […], remove: […], reset: […])` | An `Outcome`: the new `set`, the choices that were `displaced`, and the names that were `renamed`. |
 | `rules.unusable()` | An `Unusable` for each label that its own implications rule out, with the `label` and the `cause`. See below. |
 | `rules.current_name(name)` | The label that a name means today. |
 | `set.has(label)`, `set.labels()`, `set.chosen()` | What's in a set, by current names. |
@@ -72,11 +72,12 @@ refused as a whole. If saved choices fail `check` after the rules change, `apply
 
 | Refusal | Why |
 |-|-|
-| `:still_implied(label, by)` | The chosen labels in `by` imply a label that was removed. |
+| `:still_implied(label, by)` | The chosen labels in `by` imply a label that was removed, or whose group was reset. |
 | `:conflict(conflict)` | Two rivals would be together. It has the `group`, and the label and reason of the `first` and `second`. |
 | `:comes_with_default(label, groups)` | No choice implies a label that was removed, but the defaults of these groups would bring it. |
 | `:missing(group, options)` | A group that needs exactly one label would have none. |
 | `:added_and_removed(label)` | The edit contradicts itself. |
+| `:no_default(group)` | This name can't be reset, since no required group with defaults has it. |
 
 `check` and `apply` follow each choice's implications separately, and look at each group of the labels
 that they find. In a tree of a million labels, an edit took about 8 µs. A label with 5,000 rivals
@@ -118,6 +119,23 @@ implies `low`. `normal` is taken first, so `status` is missing. Put the rule for
 Filling 20,000 groups whose defaults each imply two labels took about 0.1 seconds, and a million took 5
 seconds. The implications of each default that's tried are followed separately, so 5,000 defaults that
 each imply 5,000 labels took about 10 seconds.
+
+## Resets
+`rules.apply(saved, reset: ["priority"])` puts a required group back on its default. Each of its options
+that was saved is taken out, under any name, along with whatever only those implied. The group is then
+filled as above, or is `:missing` if no default fits.
+
+- The default may be the label that was taken out. It's then there by default, and no longer chosen.
+- Resets take effect with the removals, before the additions, so no policy defends a label that's taken
+  out, and it isn't reported as displaced. An option that the edit adds or implies needs no default.
+- Resetting a group that's already on its default changes nothing, and repeats are ignored.
+- The first name that isn't that of a required group with defaults is refused, as in "severity has no
+  default". That ranks before every other refusal.
+
+**A reset drops no choice outside its group.** If `outage` is saved and implies `high`, resetting
+`priority` is refused with "high is still implied by outage". Remove `outage` in the same edit.
+
+Resetting 20,000 groups took about as long as filling them, and a million took half as long again.
 
 ## Unusable labels
 Labels *clash* if they, with all that they imply, include two rivals. `unusable` lists a label for one
@@ -187,34 +205,41 @@ library. `stet prove --list-claims` prints them as they're written.
 - The defaults in use are exactly those that the steps under "Defaults" above take. defaulting.stet
   defines them.
 - A default in use is never in `chosen()`.
-- A check or edit that's accepted without the default rules is accepted with them, with an equal set
-  and the same choices displaced. One that's refused for anything but a missing group gets the same kind
-  of refusal.
+- If a check, or an edit with no resets, is accepted without the default rules, it's accepted with them,
+  with an equal set and the same choices displaced. One that's refused for anything but a missing group
+  gets the same kind of refusal.
 
 **Edits**
 - `apply` accepts an edit exactly when it has none of these faults, and otherwise refuses it for the
   first that it has. meaning.stet defines them.
-  1. A label is both added and removed.
-  2. The additions, with their implications, include two rivals.
-  3. A removed label would still be implied by a choice.
-  4. The additions bring in a rival of a label that a `:refuse` group holds after the removals, or the
-     choices would be left giving two rivals.
-  5. A removed label would come with a default.
-  6. A required group would be left empty, even after the defaults.
+  1. A name to reset isn't that of a required group with defaults.
+  2. A label is both added and removed.
+  3. The additions, with their implications, include two rivals.
+  4. A choice would still imply a removed label, or an option of a reset group that the additions don't
+     bring in.
+  5. The additions bring in a rival of a label that a `:refuse` group holds after the removals and
+     resets, or the choices would be left giving two rivals.
+  6. A removed label would come with a default.
+  7. A required group would be left empty, even after the defaults.
 - After an accepted edit, what was added is chosen and what was removed is gone. Nothing else becomes
-  chosen, and every other choice stays unless it's reported as displaced.
+  chosen, and every other choice stays unless it's in a reset group or is reported as displaced.
+- After an accepted reset, an option of the group is in `chosen()` exactly if the edit added it. A choice
+  implies one only if the additions bring it in. None is reported as displaced.
+- If `check` accepts some choices, an edit that only resets groups with defaults, none of which those
+  choices give a label, is accepted with an equal set and displaces nothing.
 - The displaced choices are exactly those that the policies drop. Each is reported with a group whose
   policy drops it, and the rival that the edit brought in, which it can't stand with.
 - If doing just what was asked leaves a valid set with no need of defaults, the edit is accepted and
   displaces nothing.
-- If the choices give a `:refuse` group a label after the removals, no other group's policy lets a
-  choice bring a newcomer into it. It takes a default only if all the choices behind that label are
-  displaced.
-- `renamed` has exactly the retired names that were passed in, each with what it means today.
+- If the choices give a `:refuse` group a label after the removals and resets, no other group's policy
+  lets a choice bring a newcomer into it. It takes a default only if all the choices behind that label
+  are displaced.
+- `renamed` has exactly the retired names that were saved, added or removed, each with what it means today.
 
 **Refusals**
-- `:still_implied` names a removed label, and exactly the choices that would remain and imply it. There's
-  at least one, and a choice that the same edit would displace isn't among them.
+- `:no_default` names the first name that can't be reset.
+- `:still_implied` names a label as in fault 4, and exactly the choices that would remain and imply it.
+  There's at least one, and a choice that the same edit would displace isn't among them.
 - `:comes_with_default` names a removed label, and exactly the groups whose default in use would be it
   or imply it. There's at least one.
 - A conflict from `check`, `apply` or `unusable` names two different labels of its group, each with
@@ -232,11 +257,11 @@ None of the package's own lookups can panic.
 - That the name in `:retired_in_cycle` is on the cycle. It's proved that its replacements never end.
 - The wording of messages, and reading rules from JSON.
 - That calls end, and are quick on 100,000 rules of a dozen shapes, apart from the slow cases above.
-  `unusable` is also tried on those shapes with a required group of 50,000 options, and filling on
-  50,000 groups.
+  `unusable` is also tried on those shapes with a required group of 50,000 options, and filling and
+  resetting on 50,000 groups.
 
 The tests are examples, and a comparison with a plain model on 2,000 random sets of rules, 2,000 more
-with defaults, and 1,000 more for `unusable`.
+with defaults (with and without resets), and 1,000 more for `unusable`.
 
 Nothing is promised about which is reported of several faults of one kind, several mistakes in the
 rules, several conflicts of one unusable label, several groups that one label rules out, or several
