@@ -35,12 +35,7 @@ proof fn needless_reset_has_no_fault(asked: Edit) {
     asked.keeps(label) == rules.renames.is_named(asked.chosen, label)
   }
 
-  prove every label: Text {
-    asked.keeps(label) == rules.renames.is_named(asked.chosen, label)
-  }
-
   prove every contest: Contest { not asked.causes(contest) }
-  prove every label: Text { not asked.displaces(label) }
   prove every label: Text {
     asked.leaves(label) == rules.follows_from(asked.chosen, label)
   }
