@@ -98,7 +98,8 @@ pub fn Rules.apply(
 
   prove not any label: Text { asked.removes(label) and asked.adds(label) }
 
-  var kept = @renames.current_set(chosen).difference(removed)
+  var kept = @renames.current_set(chosen)
+  if not removed.is_empty() { kept.retain(label => not removed.has(label)) }
   emptied.take_out(@groups, edit kept)
   incoming = explain(@implications, added)
   proof additions_agree(asked, incoming)
@@ -131,7 +132,7 @@ pub fn Rules.apply(
   Outcome {
     set: @complete(remaining, labels, removed),
     displaced: displaced.values(),
-    renamed: @renames.retired_among(chosen + add + remove),
+    renamed: @renames.retired_among([chosen, add, remove]),
   }
 }
 

@@ -40,13 +40,13 @@ pub fn Renames.current_set(self, names: [Text]) -> Set<Text> {
   labels
 }
 
-// Returns each of these names that's retired, once, with the label that it means today.
-pub fn Renames.retired_among(self, names: [Text]) -> List<Renamed> {
+// Returns each name in these lists that's retired, once, with the label that it means today.
+pub fn Renames.retired_among(self, lists: [[Text]]) -> List<Renamed> {
   claim every renamed: Renamed {
-    result.has(renamed) == (names.has(renamed.name) and @replace(renamed))
+    result.has(renamed) == ((any names in lists { names.has(renamed.name) }) and @replace(renamed))
   }
 
-  retired = Set.of(names.filter(name => @current_names.has(name)))
+  retired = Set.of(lists.flat_map(names => names.filter(name => @current_names.has(name))))
   retired.map(name => Renamed { name, replacement: @current(name) })
 }
 
