@@ -172,6 +172,8 @@ It's slow if a long search has to be made for each of many groups or options:
   5,000 options that each imply 5,000 labels, it took 3 seconds.
 - Many required groups are slow if each has an option that implies very many labels, or that very many
   usable ones clash with. With 5,000 groups and 5,000 such labels, it took 14 seconds.
+- They're also slow if their options exclude labels of one very large group. With 5,000 required groups
+  and a group of 50,000 labels, it took 13 seconds.
 
 ## What's proved
 These hold for all rules and inputs, for calls that return. They rely on the claims of Stet's own
@@ -194,12 +196,13 @@ library. `stet prove --list-claims` prints them as they're written.
 - A set from `check` or `apply` has all that its labels imply, no two rivals, a label from each
   required group, and no retired name.
 - Each label is a choice or a default in use, or follows from one, so it disappears with its last
-  support. Its reason names exactly the other choices that imply it, the other defaults in use that do,
+  support.
+- A label's reason names exactly the other choices that imply it, the other defaults in use that do,
   and any group that took it as its default.
 - `check` keeps every choice, and refuses only choices whose set, with its defaults, would break a
   group's rule.
 - Under the same rules, `check` accepts a set's `chosen()`, and gives an equal set.
-- Two sets are `==` exactly when they have the same labels, and agree on every part of each reason.
+- Two sets are `==` exactly when they have the same labels for the same reasons, in any order.
 
 **Defaults**
 - The defaults in use are exactly those that the steps under "Defaults" above take. defaulting.stet
@@ -215,25 +218,26 @@ library. `stet prove --list-claims` prints them as they're written.
   1. A name to reset isn't that of a required group with defaults.
   2. A label is both added and removed.
   3. The additions, with their implications, include two rivals.
-  4. A choice would still imply a removed label, or an option of a reset group that the additions don't
-     bring in.
-  5. The additions bring in a rival of a label that a `:refuse` group holds after the removals and
-     resets, or the choices would be left giving two rivals.
+  4. A choice would still imply a removed label, or an option of a reset group. An option that the edit
+     also adds, or that an addition implies, doesn't count.
+  5. The choices, with their implications, would be left with two rivals, or a `:refuse` group turns
+     away a label that the edit adds or implies. Such a group defends any label that's still chosen or
+     implied by a choice after the removals and resets, even if another group displaces that choice.
   6. A removed label would come with a default.
   7. A required group would be left empty, even after the defaults.
 - After an accepted edit, what was added is chosen and what was removed is gone. Nothing else becomes
   chosen, and every other choice stays unless it's in a reset group or is reported as displaced.
 - After an accepted reset, an option of the group is in `chosen()` exactly if the edit added it. A choice
-  implies one only if the additions bring it in. None is reported as displaced.
-- If `check` accepts some choices, an edit that only resets groups with defaults, none of which those
-  choices give a label, is accepted with an equal set and displaces nothing.
+  implies an option only if the edit adds that option, or a label that implies it. No option is reported
+  as displaced.
+- In a set that `check` accepts, resetting groups that are already on their defaults changes nothing. A
+  group isn't on its default if its label is chosen or implied by a choice.
 - The displaced choices are exactly those that the policies drop. Each is reported with a group whose
   policy drops it, and the rival that the edit brought in, which it can't stand with.
-- If doing just what was asked leaves a valid set with no need of defaults, the edit is accepted and
-  displaces nothing.
-- If the choices give a `:refuse` group a label after the removals and resets, no other group's policy
-  lets a choice bring a newcomer into it. It takes a default only if all the choices behind that label
-  are displaced.
+- If doing just what was asked leaves a valid set with no need of defaults, the edit displaces nothing,
+  and can be refused only for fault 1, 2 or 4.
+- While a `:refuse` group defends a label, no other group's policy lets an addition take its place. A
+  default can take it, but only if all the choices behind that label are displaced.
 - `renamed` has exactly the retired names that were saved, added or removed, each with what it means today.
 
 **Refusals**
@@ -265,4 +269,4 @@ with defaults (with and without resets), and 1,000 more for `unusable`.
 
 Nothing is promised about which is reported of several faults of one kind, several mistakes in the
 rules, several conflicts of one unusable label, several groups that one label rules out, or several
-groups that displace one choice.
+groups that displace one choice. The exception is `:no_default`, which names the first.
