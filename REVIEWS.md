@@ -45,3 +45,58 @@ is lost. Items 1 to 4 do what README.md or NOTES.md says.
 6. **May many choices on one long chain stay costly?** With a chain of 5,000 implications and 5,000 of
    its labels saved, adding an unrelated label took 3 seconds and 1.2 GB. README.md says that each choice
    is followed separately, but gives no figure for it.
+
+## 2027-01-08, at a46d899
+**One bug: `unusable` takes minutes on a shop's catalogue.** I found no wrong answer.
+
+### The bug
+**Input.** These are 200,405 rules, with no mistake in them. Every policy is `:refuse`.
+- `product` needs exactly one of `product0` to `product49999`.
+- Four `:at_most_one` groups have 301 brands, 20 colours, 11 sizes and 97 categories, from `brand0`,
+  `colour0`, `size0` and `category0` on.
+- `product{n}` implies `brand{n % 301}`, `colour{n % 20}`, `size{n % 11}` and `category{n % 97}`.
+- For each k below 100, `offer{k}` implies the same four labels as `product{500 * k + 499}` does.
+
+**The right answer** is an empty list from `rules.unusable()`, in seconds. The owner asked that it "stays
+quick … on one required group of 50,000 options" (the ticket at a8a8b6e). A caller gets the same answer
+in 4.8 seconds by brute force, calling `check` on each other label with one product after another.
+
+**What it did.** It returned the empty list after 300 seconds (408 on a busy machine). With the offers
+spread as evenly, one took 0.2 seconds, ten took 3, and twenty took 11. With 100 offers, 5,000 products
+took 3 seconds, and 20,000 took 56.
+
+That ticket allows slow shapes if README.md gives them, and README.md does warn of options that "clash
+with many labels, each through different rivals". I count this one anyway. The warning's examples give
+each option a rival or a label of its own, and take 7 seconds. Here all the options share 429 labels,
+and just 100 more turn a fraction of a second into five minutes.
+
+### What else I tried
+All of it ran through separate programs that added the package with `stet add`, and none found a bug.
+- The tickets' "answers as before". On 200,000 random checks and edits each, and `unusable`, the package
+  printed just what it did before resets (419bc8f), and with no default rules, before defaults (c371954).
+  A small edit was no slower than before resets.
+- 200,000 more, on up to 80 labels and with resets, beside the same with rules and arguments shuffled and
+  repeated. The sets and the kinds of refusal were the same, and no label was listed twice.
+- Eight tasks sharing one `Rules`, with two million edits each. They agreed, and memory didn't grow.
+- JSON that's cut short, or has a misspelled rule, too many values or two rules in one object. Each is
+  refused. Rules also read back as they were written.
+- Sets compared inside lists and records, an option of two reset groups, labels that imply each other,
+  retired names that merge, a dozen more large shapes, the demo, and `stet release`.
+
+### For the owner to decide
+Items 1 to 3 are gaps that README.md or NOTES.md names.
+
+1. **May the listed slow shapes take minutes at real sizes?** A required group has 40,000 postcodes, and
+   each implies one of 20,000 cities, of which a set has at most one. Each city also has a landmark that
+   implies it. `unusable` took 199 seconds. It took 100 with 2,000 required groups of two options, where
+   each option excludes one of two labels that 100,000 others imply.
+2. **Should anything warn of a misspelled label in a rule?** With `secruity` excluding `staff`, a set has
+   both `security` and `staff`, and neither `Rules.new` nor `unusable` says a word. NOTES.md only speaks
+   of a typo in a set.
+3. **Should an outcome say that a default has changed?** `audience` defaults to `private` and then
+   `public`, and `press` excludes `private`, refusing. With nothing saved, adding `press` is accepted, and
+   makes the set `public`, with nothing in `displaced`. That's as the ticket asks, but a caller only
+   notices by comparing the two sets.
+4. **Should `==` on reasons ignore order, as it does on sets?** `cat` and `dog` imply `mammal`. The sets
+   from choosing them in either order are equal, but their `reasons` aren't, so a caller that looks for
+   changed reasons sees one.
