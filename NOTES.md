@@ -1,12 +1,5 @@
 # Notes
 
-## Open questions
-- What should a reset do when another choice implies the group's label? Say that `outage` is saved and
-  implies `high`. Resetting `priority` can't take `high` out (rule 1) or drop `outage` (rule 5). For now
-  it's refused as a removal is, with "high is still implied by outage", even if the implied label is
-  the group's default. The other answer is to accept the edit and leave `high`, so that the button would
-  seem to do nothing.
-
 ## What must always hold
 1. An accepted set has everything that its labels imply.
 2. An accepted set never has two labels that exclude each other, and has one from each group that
@@ -53,6 +46,8 @@
 - A reset is refused if a choice that stays implies one of the group's options, unless the additions
   bring in that option too. As with a removal, a choice that the edit displaces doesn't stay, but
   policies still see what it implies.
+- That's so even if the implied option is the group's default. With `routine` saved and implying the
+  default `normal`, resetting `priority` is refused with "normal is still implied by routine".
 - Only a required group with defaults can be reset. Its name isn't a label, so it's never renamed.
 - Chosen labels are listed oldest first, then those that they imply, then those that only defaults bring.
 - `renamed` has each retired name once: the saved ones, then the added, then the removed.
