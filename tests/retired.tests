@@ -43,3 +43,29 @@ test "a cycle of replacements is refused, by a name that's on the cycle" {
 test "a pair that excludes each other can't be merged" {
   expect Rules.new([:excludes("a", "b", :refuse), :retired("a", "b")]) fails :excludes_itself("b")
 }
+
+const renamed_twice: List<Rule> = [:retired("vuln", "sec"), :retired("sec", "security")]
+
+test "a set answers to a retired name, but lists only the current one" {
+  rules = Rules.new(renamed_twice)
+  set = each(rules.check(["vuln"]), rules.apply([], add: ["security"]).set)
+  expect set.has("vuln") and set.has("sec") and set.has("security")
+  expect set.labels() == ["security"] and set.chosen() == ["security"]
+  expect set.reasons.keys() == ["security"]
+
+  without_rules = Rules.new([]).check(["security"])
+  expect set == without_rules and without_rules == set and not without_rules.has("vuln")
+}
+
+test "a set answers to the retired names of implied labels and defaults" {
+  more: List<Rule> = [
+    :implies("exploit", "security"),
+    :exactly_one("audience", ["private", "public"], :refuse),
+    :defaults("audience", ["private"]),
+    :retired("hush", "private"),
+    :retired("all", "public"),
+  ]
+
+  set = Rules.new(renamed_twice + more).check(["exploit"])
+  expect set.has("vuln") and set.has("hush") and not set.has("all") and not set.has("other")
+}
