@@ -10,7 +10,8 @@
    none does, I'm told which groups' defaults in use bring it.
 5. A label that I chose stays until I remove it, reset a group that it's in, or add something that can't
    stand with it and the group's policy lets it go. I'm told when it's displaced.
-6. A retired name is never in a set. It means its replacement wherever I use it.
+6. A retired name is never in a set. It means its replacement wherever I use it, even when I ask a set
+   whether it has that name. The set answers by the rules that made it.
 7. A label that some accepted set has is never reported as unusable.
 8. Labels *clash* if they, with all that they imply, include two rivals. A label is reported as
    unusable exactly when it clashes by itself, or with every option of a required group whose options

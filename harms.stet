@@ -100,6 +100,27 @@ pub proof fn saved_choices_load_again(rules: Rules, set: LabelSet) {
   }
 }
 
+// Retiring a name never changes what a set says about it: it's there just when its label is.
+pub proof fn a_set_answers_to_every_name(
+  rules: Rules,
+  chosen: List<Text>,
+  add: List<Text>,
+  remove: List<Text>,
+  reset: List<Text>,
+  name: Text,
+) {
+  spec label = rules.current_name(name)
+
+  claim if rules.check(chosen) returns set {
+    set.has(name) == set.has(label) and set.has(name) == set.labels().has(label)
+  }
+
+  claim if rules.apply(chosen, add, remove, reset) returns outcome {
+    outcome.set.has(name) == outcome.set.has(label)
+      and outcome.set.has(name) == outcome.set.labels().has(label)
+  }
+}
+
 // A default in use is never saved as a choice that nobody made.
 pub proof fn no_default_is_saved(rules: Rules, set: LabelSet) {
   require rules.is_consistent(set)

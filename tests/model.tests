@@ -270,6 +270,7 @@ fn Model.expect_set(self, set: LabelSet, predicted: Prediction) {
   expect set.labels().first_items(settled.size).sorted() == settled.sorted()
   expect set.labels().sorted()
     == @closure(settled + predicted.taken.map(source => source.label)).sorted()
+  for name in names { expect set.has(name) == set.labels().has(@current(name)) }
   for label, reason in set.reasons {
     sources = @bringing(predicted.taken, label)
     expect reason == Reason {
