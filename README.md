@@ -63,8 +63,9 @@ A group's policy applies when an edit adds or implies a rival of the label that 
 | `rules.apply(chosen, add: […], remove: […], reset: […])` | An `Outcome`: the new `set`, the choices that were `displaced`, and the names that were `renamed`. |
 | `rules.unusable()` | An `Unusable` for each label that its own implications rule out, with the `label` and the `cause`. See below. |
 | `rules.current_name(name)` | The label that a name means today. |
-| `set.has(label)`, `set.labels()`, `set.chosen()` | What's in a set, by current names. |
-| `set.reasons` | A Map from each label to its `Reason`: `is_chosen`, the chosen labels that it's `implied_by`, any group that it's the `default_for`, and the other defaults in use that it's `implied_by_defaults`. |
+| `set.has(label)` | Whether a set has a label. A retired name means its replacement, under the rules that made the set. |
+| `set.labels()`, `set.chosen()` | What's in a set, by current names. |
+| `set.reasons` | A Map from each label's current name to its `Reason`: `is_chosen`, the chosen labels that it's `implied_by`, any group that it's the `default_for`, and the other defaults in use that it's `implied_by_defaults`. |
 | `set == other` | Whether two sets have the same labels for the same reasons, in any order. |
 
 `check` and `apply` fail with a `Refusal`, which you can print or match on. An edit is accepted or
@@ -82,6 +83,10 @@ refused as a whole. If saved choices fail `check` after the rules change, `apply
 `check` and `apply` follow each choice's implications separately, and look at each group of the labels
 that they find. In a tree of a million labels, an edit took about 8 µs. A label with 5,000 rivals
 made it 70 µs.
+
+A set shares its rules' retired names, so it costs the same however many there are. Stet can't keep a
+shared value in a `const`, so if your rules retire a name, call `Rules.new` when the program starts. The
+`List<Rule>` can still be a constant.
 
 ## Defaults
 ```stet
@@ -199,6 +204,8 @@ library. `stet prove --list-claims` prints them as they're written.
   support.
 - A label's reason names exactly the other choices that imply it, the other defaults in use that do,
   and any group that took it as its default.
+- A set has a name exactly when its `labels()` include the label that the name means. So a retired name
+  and its replacement get the same answer.
 - `check` keeps every choice, and refuses only choices whose set, with its defaults, would break a
   group's rule.
 - Under the same rules, `check` accepts a set's `chosen()`, and gives an equal set.

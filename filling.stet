@@ -52,7 +52,7 @@ fn Rules.complete(
   }
 
   @groups.check_required(holders)
-  LabelSet { reasons: labels, choices }
+  LabelSet { reasons: labels, choices, renames: @renames }
 }
 
 // Adds the defaults that come into use, and keeps `holders` up to date.

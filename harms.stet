@@ -284,6 +284,7 @@ pub proof fn no_label_in_use_is_unusable(rules: Rules, set: LabelSet) {
     every found in listed { not set.has(found.label) }
   }
 
+  no_retired_name_is_unusable(rules)
   prove every label, _ in set.reasons {
     not rules.leads_to_rivals(label) and every id: GroupId { not rules.rules_out(label, id) }
   } by {

@@ -64,6 +64,8 @@ pub type LabelSet {
   // those that only defaults bring come last.
   pub readonly reasons: Reasons,
   choices: Set<Text>,
+  // Those of the rules that made the set. They play no part in `==`.
+  renames: Renames,
 }
   claim every label: Text { @choices.has(label) == is_chosen(@reasons, label) }
 
@@ -82,10 +84,11 @@ LabelSet is Equal {
   }
 }
 
+// Whether the set has this label. A retired name means what it did to the rules that made the set.
 pub fn LabelSet.has(self, label: Str) -> Bool {
-  claim result == (@reasons.get(label) is not none)
+  claim result == (@reasons.get(@renames.current(label)) is not none)
 
-  @reasons.has(label)
+  @reasons.has(@renames.current(label))
 }
 
 // Returns every label, whatever its reason. These are the ones to show and search.
@@ -144,6 +147,7 @@ pub spec fn Rules.is_consistent(self, set: LabelSet) -> Bool {
     and @is_filled(set.reasons, set.choices.keys(), @defaults_taken(set.choices.keys()))
     and @groups.has_no_rivals(set.reasons)
     and @groups.has_all_required(set.reasons)
+    and identical(set.renames, @renames)
     and every label, _ in set.reasons { @current_name(label) == label }
 }
 

@@ -2,9 +2,13 @@
 
 import ./rule { BadRule, Rule }
 
-// Each retired name maps straight to the end of its chain of replacements.
-pub type Renames { current_names: Map<Text, Text> }
-  claim every _, label in @current_names { not @current_names.has(label) }
+// Each retired name maps straight to the end of its chain of replacements. Every set keeps its
+// rules' Renames, so the map is shared. It's none if it would be empty, since a caller's constant
+// can't hold a Frozen.
+pub type Renames { current_names: Frozen<Map<Text, Text>>? }
+  claim if @current_names is some(ends) {
+    every _, label in ends { not ends.has(label) }
+  }
 
 pub data Renamed { name: Text, replacement: Text }
 
@@ -25,11 +29,14 @@ pub fn Renames.new(declared: [Rule]) -> Renames fails BadRule {
     is_endless(links, names) == replace_each_other(declared, names)
   }
 
-  Renames { current_names: follow_chains(links) }
+  ends = follow_chains(links)
+  Renames { current_names: if ends.is_empty() { none } else { Frozen.of(ends) } }
 }
 
 // Returns the label that a name means today.
-pub fn Renames.current(self, name: Str) -> Str { current_name(@current_names, name) }
+pub fn Renames.current(self, name: Str) -> Str {
+  if @current_names is some(ends) { current_name(ends, name) } else { name }
+}
 
 // Returns the labels that some names mean today, in order and without repeats.
 pub fn Renames.current_set(self, names: [Text]) -> Set<Text> {
@@ -46,7 +53,8 @@ pub fn Renames.retired_among(self, lists: [[Text]]) -> List<Renamed> {
     result.has(renamed) == ((any names in lists { names.has(renamed.name) }) and @replace(renamed))
   }
 
-  retired = Set.of(lists.flat_map(names => names.filter(name => @current_names.has(name))))
+  ends = @current_names else return []
+  retired = Set.of(lists.flat_map(names => names.filter(name => ends.has(name))))
   retired.map(name => Renamed { name, replacement: @current(name) })
 }
 

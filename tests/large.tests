@@ -16,6 +16,13 @@ test "a long chain of retired names is followed to its end" {
   expect rules.check(numbered("a")).labels() == ["a{count}"]
 }
 
+test "very many retired names add nothing to the cost of a set, even if it answers to them all" {
+  rules = Rules.new(List.filled_by(500_000, n => Rule.retired("a{n}", "a{n + 1}")))
+  for name in numbered("a") {
+    expect rules.check([name]).has("a0") and rules.apply([], add: ["a0"]).set.has(name)
+  }
+}
+
 test "one edit can displace very many choices" {
   rules = Rules.new(List.filled_by(count, n => Rule.excludes("a{n}", "b{n}", :displace)))
   outcome = rules.apply(numbered("a"), add: numbered("b"))

@@ -69,3 +69,11 @@ test "a set answers to the retired names of implied labels and defaults" {
   set = Rules.new(renamed_twice + more).check(["exploit"])
   expect set.has("vuln") and set.has("hush") and not set.has("all") and not set.has("other")
 }
+
+const rules_in_a_constant: Rules = Rules.new([:implies("exploit", "security")]) catch _ {
+  panic("these rules have no mistake")
+}
+
+test "rules that retire no name can be a constant" {
+  expect rules_in_a_constant.check(["exploit"]).has("security")
+}
