@@ -83,6 +83,24 @@ pub proof fn no_group_overrides_one_that_refuses(
   }
 }
 
+// Nobody is told that a label is in the way when they've just removed or reset it, unless their own
+// additions bring it back.
+pub proof fn what_is_taken_out_is_in_no_conflict(
+  rules: Rules,
+  chosen: List<Text>,
+  add: List<Text>,
+  remove: List<Text>,
+  reset: List<Text>,
+) {
+  spec asked = Edit { rules, chosen, add, remove, reset }
+
+  claim if rules.apply(chosen, add, remove, reset) fails :conflict(conflict) {
+    every label in [conflict.first.label, conflict.second.label] {
+      if asked.removes(label) or asked.resets(label) { asked.brings_in(label) }
+    }
+  }
+}
+
 // Saving only the choices loses nothing: they're accepted again, and give an equal set.
 pub proof fn saved_choices_load_again(rules: Rules, set: LabelSet) {
   require rules.is_consistent(set)

@@ -189,12 +189,18 @@ fn Model.conflicts(self, groups: [Group], ours: [Text], theirs: [Text]) -> List<
 }
 
 // Returns the conflicts that involve a choice from before the edit. An addition's rival is first.
-fn Model.other_conflicts(self, kept: [Text], added: [Text], chosen: [Text]) -> List<Conflict> {
+fn Model.other_conflicts(
+  self,
+  kept: [Text],
+  added: [Text],
+  chosen: [Text],
+  undefended: [Text],
+) -> List<Conflict> {
   (incoming, labels) = (@closure(added), @closure(chosen))
   undisplaced =
     @conflicts(@groups(), chosen, added).filter(found => not incoming.has(found.first.label))
   vetoed = @conflicts(@groups().filter(group => group.policy == :refuse), kept, added)
-    .filter(found => not labels.has(found.first.label))
+    .filter(found => not labels.has(found.first.label) and not undefended.has(found.first.label))
   unmended = @conflicts(@groups(), chosen, chosen)
     .filter(found => not incoming.has(found.first.label) and not incoming.has(found.second.label))
   undisplaced + vetoed + unmended
@@ -254,7 +260,7 @@ fn Model.predict(self, before: [Text], add: [Text], remove: [Text], reset: [Text
     faults.push((:rival_additions, :conflict(found)))
   }
 
-  for found in @other_conflicts(kept, added, chosen) {
+  for found in @other_conflicts(kept, added, chosen, undefended: removed + taken_out) {
     faults.push((:other_conflict, :conflict(found)))
   }
 
