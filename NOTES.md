@@ -45,10 +45,11 @@
 - A reset takes every saved option of its group out of the choices, with the removals and before the
   additions. None is reported as displaced. One that the edit adds again counts as newly chosen.
 - A reset is refused if a choice that stays implies one of the group's options, unless the additions
-  bring in that option too. As with a removal, a choice that the edit displaces doesn't stay, but
-  policies still see what it implies.
-- That's so even if the implied option is the group's default. With `routine` saved and implying the
-  default `normal`, resetting `priority` is refused with "normal is still implied by routine".
+  bring in that option too. That's so even if the option is the group's default. As with a removal, a
+  choice that the edit displaces doesn't stay.
+- Policies still see what a displaced choice implies. But no group that refuses defends a label that the
+  edit removes, or an option of a group that it resets. Any other label is defended, even one that the
+  displaced choice only implied through that one.
 - Only a required group with defaults can be reset. Its name isn't a label, so it's never renamed.
 - Chosen labels are listed oldest first, then those that they imply, then those that only defaults bring.
 - `renamed` has each retired name once: the saved ones, then the added, then the removed.

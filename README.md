@@ -51,7 +51,7 @@ A group's policy applies when an edit adds or implies a rival of the label that 
 
 | Policy | What happens |
 |-|-|
-| `:refuse` | The edit is refused, unless its own removals or resets take the holder away. This wins over other groups' policies. |
+| `:refuse` | The edit is refused, unless it removes or resets the holder, or every choice that gives it. This wins over other groups' policies. |
 | `:displace` | The holder is dropped. If a choice that stays still implies it, the edit is refused. |
 | `:cascade` | The holder is dropped, along with every choice that implies it. |
 
@@ -131,8 +131,9 @@ that was saved is taken out, under any name, along with whatever only those impl
 filled as above, or is `:missing` if no default fits.
 
 - The default may be the label that was taken out. It's then there by default, and no longer chosen.
-- Resets take effect with the removals, before the additions, so no policy defends a label that's taken
-  out, and it isn't reported as displaced. An option that the edit adds or implies needs no default.
+- Resets take effect with the removals, before the additions, so no group defends a label that's taken
+  out, even if a choice that the edit displaces implied it. Nor is it reported as displaced.
+- An option that the edit adds or implies needs no default.
 - Resetting a group that's already on its default changes nothing, and repeats are ignored.
 - The first name that isn't that of a required group with defaults is refused, as in "severity has no
   default". That ranks before every other refusal.
@@ -230,6 +231,7 @@ library. `stet prove --list-claims` prints them as they're written.
   5. The choices, with their implications, would be left with two rivals, or a `:refuse` group turns
      away a label that the edit adds or implies. Such a group defends any label that's still chosen or
      implied by a choice after the removals and resets, even if another group displaces that choice.
+     But it never defends a label that the edit removes, or an option of a group that it resets.
   6. A removed label would come with a default.
   7. A required group would be left empty, even after the defaults.
 - After an accepted edit, what was added is chosen and what was removed is gone. Nothing else becomes
@@ -256,6 +258,7 @@ library. `stet prove --list-claims` prints them as they're written.
 - A conflict from `check`, `apply` or `unusable` names two different labels of its group, each with
   exactly the choices behind it. For an edit, NOTES.md says which choices count, and if the additions
   bring in just one of the two, that one is `second`.
+- An edit's conflict never names a label that it removes or resets, unless its additions bring that in.
 - `:missing` names a required group that would be empty, and exactly its labels.
 - `:added_and_removed` names a label that's both.
 

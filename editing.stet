@@ -118,16 +118,16 @@ pub fn Rules.apply(
 
   labels = explain(@implications, remaining)
   proof results_agree(asked, labels)
-  proof blocks_agree(asked, contested, labels)
-  proof contest_reports_agree(asked, contested, labels)
-  proof old_conflicts_agree(asked, contested, labels)
+  proof blocks_agree(asked, contested, labels, removed, emptied)
+  proof contest_reports_agree(asked, contested, labels, removed, emptied)
+  proof old_conflicts_agree(asked, contested, labels, removed, emptied)
 
   // A removal or reset that fails may leave a conflict too, so it's reported first, as the cause.
   check_removed(labels, removed)
   emptied.check(@groups, labels, contested.incoming)
   prove not any label: Text { asked.takes_out(label) and asked.leaves(label) }
 
-  contested.check(@groups, labels)
+  contested.check(@groups, labels, removed, emptied)
   proof filling_agrees(asked, remaining)
   Outcome {
     set: @complete(remaining, labels, removed),

@@ -53,6 +53,7 @@ pub proof fn nothing_is_lost_needlessly(
 
 // While a choice that isn't removed or reset gives a refusing group a label, no choice gets another
 // into it. Nor does a default, unless another group has displaced every choice that gave the first.
+// This leaves out a label that's itself removed or reset, which the group doesn't defend.
 pub proof fn no_group_overrides_one_that_refuses(
   rules: Rules,
   chosen: List<Text>,
@@ -66,6 +67,7 @@ pub proof fn no_group_overrides_one_that_refuses(
 
   require asked.holds(holder) and rules.groups.has(id, holder)
   require rules.groups.all[id].policy is :refuse
+  require not asked.removes(holder) and not asked.resets(holder)
 
   claim if rules.apply(chosen, add, remove, reset) returns outcome {
     every label: Text {
@@ -98,6 +100,10 @@ pub proof fn what_is_taken_out_is_in_no_conflict(
     every label in [conflict.first.label, conflict.second.label] {
       if asked.removes(label) or asked.resets(label) { asked.brings_in(label) }
     }
+  }
+
+  if rules.apply(chosen, add, remove, reset) fails :conflict(conflict) {
+    rivals_are_not_taken_out(asked, conflict)
   }
 }
 

@@ -92,9 +92,13 @@ spec fn Edit.brings_in_rivals(self) -> Bool {
   @rules.has_rivals(label => @brings_in(label))
 }
 
-// Whether the group refuses the newcomer. It makes no difference if another displaces the holder.
+// Whether the group refuses the newcomer. It never defends a label that's removed or reset, and it
+// makes no difference if another group displaces the holder.
 spec fn Edit.is_vetoed_in(self, contest: Contest) -> Bool {
-  @causes(contest) and @rules.groups.all[contest.group].policy is :refuse
+  @causes(contest)
+    and @rules.groups.all[contest.group].policy is :refuse
+    and not @removes(contest.holder)
+    and not @resets(contest.holder)
 }
 
 spec fn Edit.is_vetoed(self) -> Bool {

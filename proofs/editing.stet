@@ -12,6 +12,13 @@ spec fn Rules.is_made_by(self, labels: Reasons, is_choice: fn(Text) -> Bool) -> 
     }
 }
 
+// Whether these have just the labels that the edit removes, and those that it resets.
+spec fn Edit.is_taken_out_by(self, removed: Set<Text>, emptied: Resets) -> Bool {
+  every label: Text {
+    removed.has(label) == @removes(label) and emptied.cover(@rules.groups, label) == @resets(label)
+  }
+}
+
 proof fn additions_agree(asked: Edit, incoming: Reasons) {
   require asked.rules.is_made_by(incoming, label => asked.adds(label))
   claim every label: Text { incoming.has(label) == asked.brings_in(label) }
@@ -85,10 +92,17 @@ proof fn filling_agrees(asked: Edit, remaining: Set<Text>) {
 }
 
 // A holder that stays meets the newcomer, since additions are never displaced.
-proof fn blocks_agree(asked: Edit, contested: Contests, labels: Reasons) {
+proof fn blocks_agree(
+  asked: Edit,
+  contested: Contests,
+  labels: Reasons,
+  removed: Set<Text>,
+  emptied: Resets,
+) {
   require every contest: Contest { contested.all.has(contest) == asked.causes(contest) }
   require every label: Text { labels.has(label) == asked.leaves(label) }
-  claim if contested.block(asked.rules.groups, labels) {
+  require asked.is_taken_out_by(removed, emptied)
+  claim if contested.block(asked.rules.groups, labels, removed, emptied) {
     asked.is_vetoed() or asked.leaves_rivals()
   } else {
     not asked.is_vetoed()
@@ -100,14 +114,23 @@ proof fn blocks_agree(asked: Edit, contested: Contests, labels: Reasons) {
   }
 }
 
-proof fn contest_reports_agree(asked: Edit, contested: Contests, labels: Reasons) {
+proof fn contest_reports_agree(
+  asked: Edit,
+  contested: Contests,
+  labels: Reasons,
+  removed: Set<Text>,
+  emptied: Resets,
+) {
   require not asked.brings_in_rivals()
   require asked.rules.is_made_by(contested.held, label => asked.keeps(label))
   require asked.rules.is_made_by(contested.incoming, label => asked.adds(label))
   require asked.rules.is_made_by(labels, label => asked.chooses(label))
   require every contest: Contest { contested.all.has(contest) == asked.causes(contest) }
+  require asked.is_taken_out_by(removed, emptied)
   claim every conflict: Conflict {
-    if contested.report(asked.rules.groups, labels, conflict) { asked.has_conflict(conflict) }
+    if contested.report(asked.rules.groups, labels, removed, emptied, conflict) {
+      asked.has_conflict(conflict)
+    }
   }
 
   prove every label: Text { labels.has(label) == asked.leaves(label) }
@@ -119,12 +142,18 @@ proof fn contest_reports_agree(asked: Edit, contested: Contests, labels: Reasons
 }
 
 // A rival of a label that's brought in is in a contest, so any other conflict was there before.
-proof fn old_conflicts_agree(asked: Edit, contested: Contests, labels: Reasons) {
+proof fn old_conflicts_agree(
+  asked: Edit,
+  contested: Contests,
+  labels: Reasons,
+  removed: Set<Text>,
+  emptied: Resets,
+) {
   require not asked.brings_in_rivals()
   require asked.rules.is_made_by(labels, label => asked.chooses(label))
   require every contest: Contest { contested.all.has(contest) == asked.causes(contest) }
   claim every conflict: Conflict {
-    if not contested.block(asked.rules.groups, labels)
+    if not contested.block(asked.rules.groups, labels, removed, emptied)
         and asked.rules.groups.is_conflict_in(labels, conflict) {
       asked.has_conflict(conflict)
     }
@@ -140,7 +169,7 @@ proof fn old_conflicts_agree(asked: Edit, contested: Contests, labels: Reasons) 
             and holder != newcomer
             and labels.has(holder)
             and asked.brings_in(newcomer) {
-          contested.block(groups, labels)
+          contested.block(groups, labels, removed, emptied)
         }
       }
     }

@@ -48,6 +48,7 @@ proof fn newcomer_is_vetoed(asked: Edit, id: GroupId, holder: Text) {
   require holder.size <= Size.max_items()
   require asked.holds(holder) and asked.rules.groups.has(id, holder)
   require asked.rules.groups.all[id].policy is :refuse
+  require not asked.removes(holder) and not asked.resets(holder)
   claim every newcomer: Text {
     if asked.leaves(newcomer)
         and asked.rules.groups.has(id, newcomer)
@@ -58,6 +59,26 @@ proof fn newcomer_is_vetoed(asked: Edit, id: GroupId, holder: Text) {
     // A label that wasn't held can only have come with the additions.
     prove asked.brings_in(newcomer)
     prove asked.is_vetoed_in(Contest { group: id, holder, newcomer })
+  }
+}
+
+proof fn rivals_are_not_taken_out(asked: Edit, conflict: Conflict) {
+  require asked.first_fault() is some(:rival_additions | :other_conflict)
+  require asked.has_conflict(conflict)
+  claim every label in [conflict.first.label, conflict.second.label] {
+    if asked.removes(label) or asked.resets(label) { asked.brings_in(label) }
+  }
+
+  prove every rival in [conflict.first, conflict.second] {
+    if asked.rules.is_due_to(rival, choice => asked.adds(choice)) { asked.brings_in(rival.label) }
+  } by {
+    if rival.reason.implied_by.first() is some(source) { prove rival.reason.implied_by.has(source) }
+  }
+
+  prove every rival in [conflict.first, conflict.second] {
+    if asked.rules.is_due_to(rival, choice => asked.chooses(choice)) { asked.leaves(rival.label) }
+  } by {
+    if rival.reason.implied_by.first() is some(source) { prove rival.reason.implied_by.has(source) }
   }
 }
 

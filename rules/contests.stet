@@ -3,6 +3,7 @@
 import ./groups { GroupId, Groups }
 import ./reasons { Reason, Reasons, is_chosen, is_implied_by }
 import ./refusal { Conflict, Refusal, Rival }
+import ./resets { Resets }
 import ./rule { Policy }
 
 // Two labels that want one group's place. Either may be chosen or implied.
@@ -119,22 +120,39 @@ fn losers(policy: Policy, holder: Str, reason: Reason) -> List<Text> {
 }
 
 // Refuses the edit if a holder is still among the labels that it would leave. A group that refuses
-// newcomers does so even if another group has displaced its holder.
-pub fn Contests.check(self, groups: Groups, after: Reasons) fails Refusal {
+// newcomers does so even if another group has displaced its holder, unless that's removed or reset.
+pub fn Contests.check(self, groups: Groups, after: Reasons, removed: Set<Text>, emptied: Resets)
+    fails Refusal {
   proved require @are_in(groups)
   claim succeeds or fails :conflict(_)
-  claim fails == @block(groups, after)
-  claim if fails :conflict(conflict) { @report(groups, after, conflict) }
+  claim fails == @block(groups, after, removed, emptied)
+  claim if fails :conflict(conflict) { @report(groups, after, removed, emptied, conflict) }
 
+  // A holder may have many rivals, and its groups needn't be read again for each.
+  var undefended = Set<Text>()
   for contest in @all {
+    invariant every label in undefended { removed.has(label) or emptied.cover(groups, label) }
+
     group = groups.all[contest.group]
-    if group.policy is :refuse or after.has(contest.holder) {
-      reason = after.get(contest.holder) else @held[contest.holder]
-      first = Rival { label: contest.holder, reason }
-      second = Rival { label: contest.newcomer, reason: @incoming[contest.newcomer] }
-      fail :conflict(Conflict { group: group.name, first, second })
+    if not after.has(contest.holder) {
+      if group.policy is not :refuse or undefended.has(contest.holder) { continue }
+      if removed.has(contest.holder) or emptied.have_option(groups, contest.holder) {
+        undefended.add(contest.holder)
+        continue
+      }
     }
+
+    reason = after.get(contest.holder) else @held[contest.holder]
+    first = Rival { label: contest.holder, reason }
+    second = Rival { label: contest.newcomer, reason: @incoming[contest.newcomer] }
+    fail :conflict(Conflict { group: group.name, first, second })
   }
+}
+
+spec fn Contest.is_defended(self, groups: Groups, removed: Set<Text>, emptied: Resets) -> Bool {
+  groups.all[@group].policy is :refuse
+    and not removed.has(@holder)
+    and not emptied.cover(groups, @holder)
 }
 
 spec fn Contest.is_in(self, groups: Groups) -> Bool {
@@ -164,23 +182,36 @@ pub spec fn Contests.are_all_in(self, groups: Groups) -> Bool {
   }
 }
 
-pub spec fn Contests.block(self, groups: Groups, after: Reasons) -> Bool {
+pub spec fn Contests.block(
+  self,
+  groups: Groups,
+  after: Reasons,
+  removed: Set<Text>,
+  emptied: Resets,
+) -> Bool {
   opaque
   any contest in @all {
     contest.is_in(groups)
-      and (groups.all[contest.group].policy is :refuse or after.has(contest.holder))
+      and (contest.is_defended(groups, removed, emptied) or after.has(contest.holder))
   }
 }
 
 // Whether the conflict describes a contest that blocks the edit.
-pub spec fn Contests.report(self, groups: Groups, after: Reasons, conflict: Conflict) -> Bool {
+pub spec fn Contests.report(
+  self,
+  groups: Groups,
+  after: Reasons,
+  removed: Set<Text>,
+  emptied: Resets,
+  conflict: Conflict,
+) -> Bool {
   opaque
   conflict.second.is_in(@incoming) and any contest in @all {
     contest.is_named_by(groups, conflict)
       and if after.has(contest.holder) {
         conflict.first.is_in(after)
       } else {
-        conflict.first.is_in(@held) and groups.all[contest.group].policy is :refuse
+        conflict.first.is_in(@held) and contest.is_defended(groups, removed, emptied)
       }
   }
 }

@@ -65,7 +65,7 @@ pub fn Resets.check(self, groups: Groups, after: Reasons, incoming: Reasons) fai
 }
 
 // Only a required group counts, since an `excludes` may share its name.
-fn Resets.have_option(self, groups: Groups, label: Str) -> Bool {
+pub fn Resets.have_option(self, groups: Groups, label: Str) -> Bool {
   claim result == @cover(groups, label)
 
   groups.of(label).any(id => groups.all[id].is_required and @names.has(groups.all[id].name))

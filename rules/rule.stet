@@ -15,7 +15,7 @@ pub type Rule =
 
 // What a group does when an edit brings in a rival of the label that it holds.
 pub type Policy =
-  // The edit is refused, unless its own removals or resets take the holder away.
+  // The edit is refused, unless it removes or resets the holder, or every choice that gives it.
   | refuse
   // The holder is dropped. If a choice that stays still implies it, the edit is refused.
   | displace

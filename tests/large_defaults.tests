@@ -63,3 +63,18 @@ test "a group with very many saved options can be reset, however often it's name
   set = rules.apply(options, reset: options.map(_ => "all")).set
   expect set.chosen() == [] and set.labels() == ["option7"]
 }
+
+test "a label that's reset can give way in very many groups that refuse" {
+  pairs = numbered("rival").map(label => Rule.excludes("closed", label, :refuse))
+  rules = Rules.new(
+    pairs + [
+      :exactly_one("status", ["open", "closed"], :refuse),
+      :defaults("status", ["open"]),
+      :implies("fixed", "closed"),
+      :excludes("fixed", "rival0", :displace),
+    ]
+  )
+
+  outcome = rules.apply(["fixed"], add: numbered("rival"), reset: ["status"])
+  expect outcome.set.labels() == numbered("rival") + ["open"]
+}
