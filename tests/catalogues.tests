@@ -40,3 +40,22 @@ test "unusable is quick to find the offer that no product matches" {
     "stale",
   ])
 }
+
+fn postcodes(cities: Size) -> List<Rule> {
+  groups: List<Rule> = [
+    :exactly_one("postcode", numbered("postcode", 40_000), :refuse),
+    :at_most_one("city", numbered("city", cities), :refuse),
+  ]
+
+  groups
+    + List.filled_by(40_000, n => Rule.implies("postcode{n}", "city{n % 20_000}"))
+    + List.filled_by(cities, n => Rule.implies("landmark{n}", "city{n}"))
+}
+
+test "unusable is quick on postcodes and landmarks" {
+  expect_ruling_out(postcodes(cities: 20_000), "postcode", [])
+}
+
+test "unusable is quick to find the city that has no postcode" {
+  expect_ruling_out(postcodes(cities: 20_001), "postcode", ["city20000", "landmark20000"])
+}
