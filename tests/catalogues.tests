@@ -2,6 +2,7 @@
 // Trying every option against every label runs out of time.
 
 import labelsets { Rule, Rules, Unusable }
+import random
 
 fn numbered(prefix: Str, count: Size) -> List<Text> { List.filled_by(count, n => "{prefix}{n}") }
 
@@ -58,4 +59,93 @@ test "unusable is quick on postcodes and landmarks" {
 
 test "unusable is quick to find the city that has no postcode" {
   expect_ruling_out(postcodes(cities: 20_001), "postcode", ["city20000", "landmark20000"])
+}
+
+// Draws a value for each attribute, so that they add up to an even number. Each count is even.
+fn some_values(edit rng: random.Rng, counts: [Size]) -> List<Int> {
+  var values = counts.map(count => Int(rng.below(count)))
+  values[0] ^= values.sum() % 2
+  values
+}
+
+fn with_values(label: Text, values: [Int]) -> List<Rule> {
+  List.filled_by(values.size, at => Rule.implies(label, "attribute{at}.{values[at]}"))
+}
+
+// Every product's values add up to an even number, so none matches an offer whose values don't.
+test "unusable is quick on drawn catalogues with many offers, in any order" {
+  set_time_limit(120s)
+
+  counts: List<Size> = each([40_000], [10_000, 50], [300, 20, 12, 98], [10, 10, 10, 10, 10])
+  var rng = random.new(counts.size)
+  products = List.filled_by(30_000, _ => some_values(edit rng, counts))
+  var declared = List<Rule>(), unusable = List<Text>()
+  for n, values in products {
+    declared.append(with_values("product{n}", values))
+    if n % 4 == 0 { declared.append(with_values("offer{n}", values)) }
+    if n % 4 == 1 { declared.append(with_values("vague{n}", values[..1])) }
+    if n % 4 == 2 {
+      declared.append(with_values("stale{n}", [values[0] ^ 1] + values[1..]))
+      unusable.push("stale{n}")
+    }
+  }
+
+  for at, count in counts {
+    labels = numbered("attribute{at}.", count)
+    declared.push(:at_most_one("attribute{at}", labels, :refuse))
+    in_use = Set.of(products.map(values => values[at]))
+    for value, label in labels {
+      if not in_use.has(value) { unusable.push(label) }
+    }
+  }
+
+  declared.push(:exactly_one("product", numbered("product", products.size), :refuse))
+  rng.shuffle(edit declared)
+  expect_ruling_out(declared, "product", unusable)
+}
+
+// Here a product may lack an attribute or exclude an offer, and other labels may imply an offer.
+test "unusable agrees with trying every product, on untidy catalogues" {
+  set_time_limit(120s)
+
+  (products, offers) = (numbered("product", 100), numbered("offer", 150))
+  var ruling_out = 0, spared = 0
+  for seed in 0..30 {
+    var rng = random.new(seed)
+    var declared = List<Rule>(), labels = copy offers
+    for at in 0..2 + seed % 3 {
+      values = numbered("attribute{at}.", 2 + rng.below(40))
+      declared.push(:at_most_one("attribute{at}", values, :refuse))
+      labels.extend(values)
+      for label in products + offers {
+        if rng.below(10 + seed) > 0 {
+          declared.push(:implies(label, values[rng.below(values.size)]))
+        }
+      }
+    }
+
+    for n in 0..20 {
+      declared.push(:excludes(products[rng.below(100)], offers[rng.below(150)], :refuse))
+      declared.push(:implies("advert{n}", offers[rng.below(150)]))
+      labels.push("advert{n}")
+    }
+
+    optional = Rules.new(declared)
+    unusable =
+      labels.filter(label => products.all(product => not accepts(optional, [label, product])))
+    expect_ruling_out(
+      declared + [Rule.exactly_one("product", products, :refuse)],
+      "product",
+      unusable,
+    )
+    ruling_out += unusable.size
+    spared += labels.size - unusable.size
+  }
+
+  expect ruling_out >= 1000 and spared >= 1000
+}
+
+fn accepts(rules: Rules, chosen: [Text]) -> Bool {
+  _ = rules.check(chosen) catch _ { return false }
+  true
 }
