@@ -38,7 +38,9 @@ fn Rules.groups_ruled_out(
     if suspects.is_empty() { continue }
 
     prove options.size > 0
-    ruling_out = @opposing_all(@unrelated(suspects, options, backward), options, backward)
+    implied = @implications.all_consequences(options)
+    ruling_out =
+      @opposing_all(@unrelated(suspects, options, implied, backward), options, implied, backward)
     prove every label: Text {
       ruling_out.has(label) == (not found.has(label) and @rules_out(label, id))
     } by {
@@ -110,15 +112,15 @@ fn Rules.unrelated(
   self,
   suspects: Set<Text>,
   options: [Text],
+  implied: Set<Text>,
   backward: Implications,
 ) -> Set<Text> {
-  proved require backward.is_reverse_of(@implications)
+  proved require backward.is_reverse_of(@implications) and @are_consequences(implied, options)
   claim every label: Text {
     result.has(label) == (suspects.has(label) and @is_unrelated(label, options))
   }
 
   implying = backward.all_consequences(options)
-  implied = @implications.all_consequences(options)
   suspects.filter(label => not implying.has(label) and not implied.has(label))
 }
 
@@ -127,9 +129,10 @@ fn Rules.opposing_all(
   self,
   take suspects: Set<Text>,
   options: [Text],
+  implied: Set<Text>,
   backward: Implications,
 ) -> Set<Text> {
-  proved require backward.is_reverse_of(@implications)
+  proved require backward.is_reverse_of(@implications) and @are_consequences(implied, options)
   claim every label: Text {
     result.has(label)
       == ((old suspects).has(label) and every option in options { @opposes(label, option) })
@@ -138,7 +141,7 @@ fn Rules.opposing_all(
   // Only a rival that some suspect leads to matters. Seen that way, most options of a large group
   // have the same contested labels as an earlier one, or the same rivals, and need no search.
   relevant = @implications.all_consequences(suspects.keys())
-  rivalries = Rivalries.new(@groups, relevant)
+  rivalries = Rivalries.new(@groups, held: implied, given: relevant)
   room = options.size + relevant.size
   var seen_contested = Set<List<Text>>(), seen_rivals = Set<List<Text>>()
   for at, option in options {
@@ -159,10 +162,12 @@ fn Rules.opposing_all(
     if suspects.is_empty() { break }
 
     contested = rivalries.contested(@implications.consequences(option))
+    prove every held in contested { @implications.leads_to(option, held) }
+    prove every held in contested { implied.has(held) }
     prove every label in suspects {
       @opposes(label, option) == @leads_to_rival_of(label, contested)
     } by {
-      only_contested_labels_matter(self, rivalries, relevant, label, option, contested)
+      only_contested_labels_matter(self, rivalries, implied, relevant, label, option, contested)
     }
 
     if seen_contested.has(contested) { continue }
@@ -171,7 +176,7 @@ fn Rules.opposing_all(
     prove every label in suspects {
       @leads_to_any(label, rivals) == @leads_to_rival_of(label, contested)
     } by {
-      only_relevant_rivals_matter(self, rivalries, relevant, label, contested, rivals)
+      only_relevant_rivals_matter(self, rivalries, implied, relevant, label, contested, rivals)
     }
 
     if not seen_rivals.has(rivals) { suspects.retain_all(backward.all_consequences(rivals)) }

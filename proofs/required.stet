@@ -9,6 +9,12 @@ spec fn Rules.are_sound_options(self, id: GroupId, options: [Text]) -> Bool {
   }
 }
 
+spec fn Rules.are_consequences(self, labels: Set<Text>, starts: [Text]) -> Bool {
+  every label: Text {
+    labels.has(label) == any start in starts { @implications.leads_to(start, label) }
+  }
+}
+
 spec fn Rules.rules_out_any(self, label: Str, ids: [GroupId]) -> Bool {
   any id in ids { @rules_out(label, id) }
 }
@@ -163,14 +169,19 @@ proof fn listing_spreads(
 proof fn only_contested_labels_matter(
   rules: Rules,
   rivalries: Rivalries,
+  implied: Set<Text>,
   relevant: Set<Text>,
   label: Text,
   option: Text,
   contested: [Text],
 ) {
-  require rivalries.is_index_of(rules.groups, relevant)
+  require rivalries.is_index_of(rules.groups, implied, relevant)
   require every to: Text {
     if rules.implications.leads_to(label, to) { relevant.has(to) }
+  }
+
+  require every to: Text {
+    if rules.implications.leads_to(option, to) { implied.has(to) }
   }
 
   require every held in contested { rules.implications.leads_to(option, held) }
@@ -188,16 +199,18 @@ proof fn only_contested_labels_matter(
 proof fn only_relevant_rivals_matter(
   rules: Rules,
   rivalries: Rivalries,
+  implied: Set<Text>,
   relevant: Set<Text>,
   label: Text,
   contested: [Text],
   rivals: [Text],
 ) {
-  require rivalries.is_index_of(rules.groups, relevant)
+  require rivalries.is_index_of(rules.groups, implied, relevant)
   require every to: Text {
     if rules.implications.leads_to(label, to) { relevant.has(to) }
   }
 
+  require every held in contested { implied.has(held) }
   require every rival: Text {
     rivals.has(rival) == any held in contested { rivalries.lists(held, rival) }
   }

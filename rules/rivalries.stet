@@ -1,4 +1,5 @@
-// Finds any label's rivals among some given labels, without reading the rest of its groups.
+// Finds the rivals that some held labels have among some given ones, without reading the rest of
+// their groups.
 
 import ./groups { GroupId, Groups, is_listed }
 
@@ -10,11 +11,11 @@ pub type Rivalries { given_by_group: Map<GroupId, List<Text>>, by_label: Map<Tex
     }
   }
 
-pub fn Rivalries.new(groups: Groups, given: Set<Text>) -> Rivalries {
-  claim result.is_index_of(groups, given)
+pub fn Rivalries.new(groups: Groups, held: Set<Text>, given: Set<Text>) -> Rivalries {
+  claim result.is_index_of(groups, held, given)
 
   given_by_group = index_by_group(groups, given)
-  Rivalries { by_label: index_by_label(groups, given_by_group.keys()), given_by_group }
+  Rivalries { by_label: index_by_label(groups, held, given_by_group.keys()), given_by_group }
 }
 
 // Returns those of these labels that are in a group with a given label. The rest have no rivals
@@ -85,11 +86,11 @@ fn index_by_group(groups: Groups, labels: Set<Text>) -> Map<GroupId, List<Text>>
   by_group
 }
 
-fn index_by_label(groups: Groups, ids: [GroupId]) -> Map<Text, List<GroupId>> {
+fn index_by_label(groups: Groups, held: Set<Text>, ids: [GroupId]) -> Map<Text, List<GroupId>> {
   proved require every id in ids { id < groups.all.size }
   claim every label: Text {
     every id: GroupId {
-      is_listed(result, label, id) == (ids.has(id) and groups.has(id, label))
+      is_listed(result, label, id) == (held.has(label) and ids.has(id) and groups.has(id, label))
     }
   }
 
@@ -97,18 +98,19 @@ fn index_by_label(groups: Groups, ids: [GroupId]) -> Map<Text, List<GroupId>> {
   for at, id in ids {
     invariant every label: Text {
       every listed: GroupId {
-        is_listed(by_label, label, listed) == (ids[..at].has(listed) and groups.has(listed, label))
+        is_listed(by_label, label, listed)
+          == (held.has(label) and ids[..at].has(listed) and groups.has(listed, label))
       }
     }
 
     spec before = by_label
-    group = groups.all[id]
-    for label in group.labels {
+    members = groups.all[id].labels.intersection(held)
+    for label in members {
       invariant every other: Text {
         every listed: GroupId {
           is_listed(by_label, other, listed)
             == (is_listed(before, other, listed)
-              or (listed == id and groups.has(id, other) and not _rest.has(other)))
+              or (listed == id and members.has(other) and not _rest.has(other)))
         }
       }
 
@@ -130,10 +132,11 @@ pub spec fn Rivalries.lists(self, label: Str, rival: Str) -> Bool {
   }
 }
 
-pub spec fn Rivalries.is_index_of(self, groups: Groups, given: Set<Text>) -> Bool {
+pub spec fn Rivalries.is_index_of(self, groups: Groups, held: Set<Text>, given: Set<Text>) -> Bool {
   every label: Text {
     every rival: Text {
-      @lists(label, rival) == (given.has(rival) and groups.are_rivals(label, rival))
+      @lists(label, rival)
+        == (held.has(label) and given.has(rival) and groups.are_rivals(label, rival))
     }
   }
 }
