@@ -7,6 +7,7 @@ must only panic explicitly
 
 part declaring
 part defaulting
+part dividing
 part editing
 part filling
 part harms

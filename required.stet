@@ -124,6 +124,13 @@ fn Rules.unrelated(
   suspects.filter(label => not implying.has(label) and not implied.has(label))
 }
 
+// Dividing takes a few passes over all the labels involved, so it waits until the searches have
+// taken more than that. Most end sooner.
+const passes_before_dividing = 8
+
+// This keeps the recursion shallow. A part that's this deep is searched whole.
+const most_divisions = 64
+
 // Returns the suspects that lead to a rival of each option, or of a label that the option implies.
 fn Rules.opposing_all(
   self,
@@ -131,8 +138,11 @@ fn Rules.opposing_all(
   options: [Text],
   implied: Set<Text>,
   backward: Implications,
+  divisions_left: Size = most_divisions,
 ) -> Set<Text> {
-  proved require backward.is_reverse_of(@implications) and @are_consequences(implied, options)
+  proved require every label in suspects { backward.leads_back_to(label, @implications) }
+  proved require every option in options { @has_consequences(implied, option) }
+  decreases (divisions_left, 0)
   claim every label: Text {
     result.has(label)
       == ((old suspects).has(label) and every option in options { @opposes(label, option) })
@@ -141,9 +151,12 @@ fn Rules.opposing_all(
   // Only a rival that some suspect leads to matters. Seen that way, most options of a large group
   // have the same contested labels as an earlier one, or the same rivals, and need no search.
   relevant = @implications.all_consequences(suspects.keys())
+  prove every label in suspects { @has_consequences(relevant, label) }
   rivalries = Rivalries.new(@groups, held: implied, given: relevant)
   room = options.size + relevant.size
   var seen_contested = Set<List<Text>>(), seen_rivals = Set<List<Text>>()
+  patience = passes_before_dividing * (implied.size + relevant.size)
+  var visited = 0, may_divide = divisions_left > 0
   for at, option in options {
     invariant every label: Text {
       suspects.has(label)
@@ -159,6 +172,8 @@ fn Rules.opposing_all(
       every label in suspects { @leads_to_any(label, seen) }
     }
 
+    invariant not may_divide or divisions_left > 0
+
     if suspects.is_empty() { break }
 
     contested = rivalries.contested(@implications.consequences(option))
@@ -172,6 +187,17 @@ fn Rules.opposing_all(
 
     if seen_contested.has(contested) { continue }
 
+    // Options that keep bringing new rivals usually differ in some group, as products do in brand.
+    if may_divide and visited > patience {
+      if rivalries.widest_group() is some(id) {
+        members = @groups.all[id].labels
+        in_play = members.intersection(implied).union(members.intersection(relevant))
+        return @opposing_in_parts(suspects, options[at..], in_play, divisions_left - 1)
+      }
+
+      may_divide = false
+    }
+
     rivals = rivalries.rivals_of(contested)
     prove every label in suspects {
       @leads_to_any(label, rivals) == @leads_to_rival_of(label, contested)
@@ -179,7 +205,16 @@ fn Rules.opposing_all(
       only_relevant_rivals_matter(self, rivalries, implied, relevant, label, contested, rivals)
     }
 
-    if not seen_rivals.has(rivals) { suspects.retain_all(backward.all_consequences(rivals)) }
+    visited = visited.saturating_add(rivals.size)
+    if not seen_rivals.has(rivals) {
+      opposing = backward.all_consequences(rivals)
+      prove every label in suspects { opposing.has(label) == @leads_to_any(label, rivals) } by {
+        search_finds_the_opposing(self, backward, label, rivals)
+      }
+
+      visited = visited.saturating_add(opposing.size)
+      suspects.retain_all(opposing)
+    }
 
     // To keep a long list for every option would take quadratic memory.
     if contested.size <= room / (seen_contested.size + 1) { seen_contested.add(contested) }

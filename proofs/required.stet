@@ -15,6 +15,13 @@ spec fn Rules.are_consequences(self, labels: Set<Text>, starts: [Text]) -> Bool 
   }
 }
 
+spec fn Rules.has_consequences(self, labels: Set<Text>, from: Str) -> Bool {
+  opaque
+  every to: Text {
+    if @implications.leads_to(from, to) { labels.has(to) }
+  }
+}
+
 spec fn Rules.rules_out_any(self, label: Str, ids: [GroupId]) -> Bool {
   any id in ids { @rules_out(label, id) }
 }
@@ -176,14 +183,8 @@ proof fn only_contested_labels_matter(
   contested: [Text],
 ) {
   require rivalries.is_index_of(rules.groups, implied, relevant)
-  require every to: Text {
-    if rules.implications.leads_to(label, to) { relevant.has(to) }
-  }
-
-  require every to: Text {
-    if rules.implications.leads_to(option, to) { implied.has(to) }
-  }
-
+  require rules.has_consequences(relevant, label)
+  require rules.has_consequences(implied, option)
   require every held in contested { rules.implications.leads_to(option, held) }
   require every held: Text {
     every rival: Text {
@@ -206,14 +207,31 @@ proof fn only_relevant_rivals_matter(
   rivals: [Text],
 ) {
   require rivalries.is_index_of(rules.groups, implied, relevant)
-  require every to: Text {
-    if rules.implications.leads_to(label, to) { relevant.has(to) }
-  }
-
+  require rules.has_consequences(relevant, label)
   require every held in contested { implied.has(held) }
   require every rival: Text {
     rivals.has(rival) == any held in contested { rivalries.lists(held, rival) }
   }
 
   claim rules.leads_to_any(label, rivals) == rules.leads_to_rival_of(label, contested)
+}
+
+proof fn search_finds_the_opposing(
+  rules: Rules,
+  backward: Implications,
+  label: Text,
+  rivals: [Text],
+) {
+  require backward.leads_back_to(label, rules.implications)
+  claim rules.leads_to_any(label, rivals) == any rival in rivals { backward.leads_to(rival, label) }
+}
+
+proof fn halves_oppose(rules: Rules, label: Text, option: Text, ours: [Text], theirs: [Text]) {
+  require every rival in ours {
+    every held in theirs { rules.groups.are_rivals(held, rival) }
+  }
+
+  claim if rules.leads_to_any(label, ours) and rules.leads_to_any(option, theirs) {
+    rules.opposes(label, option)
+  }
 }

@@ -217,6 +217,12 @@ pub spec fn Groups.are_rivals(self, a: Str, b: Str) -> Bool {
   a != b and any id in 0..@all.size { @has(id, a) and @has(id, b) }
 }
 
+pub spec fn Groups.are_all_rivals(self, labels: Set<Text>) -> Bool {
+  any id: GroupId {
+    every label in labels { @has(id, label) }
+  }
+}
+
 pub spec fn Groups.are_rivals_outside(self, skipped: GroupId, a: Str, b: Str) -> Bool {
   a != b and any id in 0..@all.size { id != skipped and @has(id, a) and @has(id, b) }
 }

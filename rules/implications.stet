@@ -121,6 +121,45 @@ pub fn Implications.reversed(self) -> Implications {
   backward
 }
 
+// Reverses just the implications that these labels lead to, so a search back visits no others.
+pub fn Implications.reversed_from(self, starts: [Text]) -> Implications {
+  claim every from in starts { result.leads_back_to(from, self) }
+
+  reached = @all_consequences(starts)
+  var kept = Implications.new()
+  for label in reached {
+    invariant every from: Text {
+      every to: Text {
+        kept.has(from, to) == (reached.has(from) and not _rest.has(from) and @has(from, to))
+      }
+    }
+
+    if @direct.get(label) is some(implied) { kept.direct[label] = implied }
+  }
+
+  prove every from in reached {
+    every to: Text {
+      if @has(from, to) { reached.has(to) }
+    }
+  } by {
+    chains_end_in_a_rule(self)
+  }
+
+  prove every from in starts {
+    every to: Text { kept.leads_to(from, to) == @leads_to(from, to) }
+  } by {
+    chain_stays_within(self, kept, reached, from, to)
+  }
+
+  kept.reversed()
+}
+
+// Whether a search back finds this label from just those that it leads to.
+pub spec fn Implications.leads_back_to(self, from: Str, forward: Implications) -> Bool {
+  opaque
+  every to: Text { @leads_to(to, from) == forward.leads_to(from, to) }
+}
+
 pub spec fn Implications.is_reverse_of(self, forward: Implications) -> Bool {
   every from: Text {
     every to: Text { @leads_to(to, from) == forward.leads_to(from, to) }
@@ -188,6 +227,40 @@ proof fn chain_runs_back(forward: Implications, backward: Implications, from: Te
     }
   } by {
     prove forward.is_closed(all.difference(labels))
+  }
+}
+
+// From labels that include all that they imply, a chain only takes their own implications.
+proof fn chain_stays_within(
+  whole: Implications,
+  kept: Implications,
+  within: Set<Text>,
+  from: Text,
+  to: Text,
+) {
+  require within.has(from)
+  require every a: Text {
+    every b: Text { kept.has(a, b) == (within.has(a) and whole.has(a, b)) }
+  }
+
+  require every a in within {
+    every b: Text {
+      if whole.has(a, b) { within.has(b) }
+    }
+  }
+
+  claim kept.leads_to(from, to) == whole.leads_to(from, to)
+
+  spec all = SpecSet.of(within.keys())
+  prove every label: Text { all.has(label) == within.has(label) }
+  prove every labels: SpecSet<Text> {
+    if whole.is_closed(labels) { kept.is_closed(labels) }
+  }
+
+  prove every labels: SpecSet<Text> {
+    if whole.leads_to(from, to) and kept.is_closed(labels) and labels.has(from) { labels.has(to) }
+  } by {
+    prove whole.is_closed(all.intersection(labels))
   }
 }
 

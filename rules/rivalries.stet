@@ -13,6 +13,9 @@ pub type Rivalries { given_by_group: Map<GroupId, List<Text>>, by_label: Map<Tex
 
 pub fn Rivalries.new(groups: Groups, held: Set<Text>, given: Set<Text>) -> Rivalries {
   claim result.is_index_of(groups, held, given)
+  claim every id: GroupId {
+    if result.has_group(id) { id < groups.all.size }
+  }
 
   given_by_group = index_by_group(groups, given)
   Rivalries { by_label: index_by_label(groups, held, given_by_group.keys()), given_by_group }
@@ -48,6 +51,20 @@ fn Rivalries.rivals_of_one(self, label: Str) -> List<Text> {
 
   ids = @by_label.get(label) else return []
   ids.flat_map(id => @given_by_group[id]).filter(other => other != label)
+}
+
+// Returns the group that has the most held labels, unless none has two.
+pub fn Rivalries.widest_group(self) -> GroupId? {
+  claim if result is some(id) { @has_group(id) }
+
+  var counts = Map<GroupId, Int>()
+  for _, ids in @by_label {
+    for id in ids { counts.increment(id) }
+  }
+
+  @given_by_group.keys()
+    .filter(id => counts.get(id) is some(count) and count > 1)
+    .max_by(id => counts[id])
 }
 
 fn index_by_group(groups: Groups, labels: Set<Text>) -> Map<GroupId, List<Text>> {
@@ -124,6 +141,8 @@ fn index_by_label(groups: Groups, held: Set<Text>, ids: [GroupId]) -> Map<Text, 
 spec fn is_member(by_group: Map<GroupId, List<Text>>, id: GroupId, label: Str) -> Bool {
   by_group.get(id) is some(labels) and labels.has(label)
 }
+
+pub spec fn Rivalries.has_group(self, id: GroupId) -> Bool { @given_by_group.has(id) }
 
 pub spec fn Rivalries.lists(self, label: Str, rival: Str) -> Bool {
   opaque
