@@ -189,7 +189,7 @@ fn Rules.opposing_all(
 
     // Options that keep bringing new rivals usually differ in some group, as products do in brand.
     if may_divide and visited > patience {
-      if rivalries.widest_group() is some(id) {
+      if rivalries.most_decisive_group(backward) is some(id) {
         members = @groups.all[id].labels
         in_play = members.intersection(implied).union(members.intersection(relevant))
         return @opposing_in_parts(suspects, options[at..], in_play, divisions_left - 1)

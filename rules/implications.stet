@@ -41,6 +41,9 @@ pub fn Implications.is_source(self, label: Str) -> Bool {
   @direct.has(label)
 }
 
+// Returns how many rules say that this label implies another.
+pub fn Implications.count_from(self, label: Str) -> Size { @direct.get(label)?.size else 0 }
+
 // Returns a label and all that it implies, nearest first.
 pub fn Implications.consequences(self, start: Str) -> Set<Text> {
   claim every label: Text { result.has(label) == @leads_to(start, label) }

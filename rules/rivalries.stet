@@ -2,6 +2,7 @@
 // their groups.
 
 import ./groups { GroupId, Groups, is_listed }
+import ./implications { Implications }
 
 // Both indexes have just the groups that one of the given labels is in.
 pub type Rivalries { given_by_group: Map<GroupId, List<Text>>, by_label: Map<Text, List<GroupId>> }
@@ -53,18 +54,21 @@ fn Rivalries.rivals_of_one(self, label: Str) -> List<Text> {
   ids.flat_map(id => @given_by_group[id]).filter(other => other != label)
 }
 
-// Returns the group that has the most held labels, unless none has two.
-pub fn Rivalries.widest_group(self) -> GroupId? {
+// Returns a group that has two or more held labels, if there is one. It's the one that seems to
+// decide the most, going by how many are held, and by how many labels imply its given ones.
+pub fn Rivalries.most_decisive_group(self, backward: Implications) -> GroupId? {
   claim if result is some(id) { @has_group(id) }
 
-  var counts = Map<GroupId, Int>()
+  var held = Map<GroupId, Int>()
   for _, ids in @by_label {
-    for id in ids { counts.increment(id) }
+    for id in ids { held.increment(id) }
   }
 
   @given_by_group.keys()
-    .filter(id => counts.get(id) is some(count) and count > 1)
-    .max_by(id => counts[id])
+    .filter(id => held.get(id) is some(count) and count > 1)
+    .max_by(
+      id => F64(held[id]) * @given_by_group[id].sum(label => F64(1 + backward.count_from(label)))
+    )
 }
 
 fn index_by_group(groups: Groups, labels: Set<Text>) -> Map<GroupId, List<Text>> {

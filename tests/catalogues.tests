@@ -61,6 +61,22 @@ test "unusable is quick to find the city that has no postcode" {
   expect_ruling_out(postcodes(cities: 20_001), "postcode", ["city20000", "landmark20000"])
 }
 
+test "unusable is quick when each department has more brands of its own than there are departments" {
+  var declared: List<Rule> = [:exactly_one("product", numbered("product", 50_000), :refuse)]
+  for n in 0..200 {
+    declared.push(:at_most_one("brand{n}", numbered("brand{n}.", 250), :refuse))
+  }
+
+  declared.push(:at_most_one("department", numbered("department", 200), :refuse))
+  for n in 0..50_000 {
+    for implied in ["department{n % 200}", "brand{n % 200}.{n / 200}"] {
+      declared.extend([:implies("product{n}", implied), :implies("offer{n}", implied)])
+    }
+  }
+
+  expect_ruling_out(declared, "product", [])
+}
+
 // Draws a value for each attribute, so that they add up to an even number. Each count is even.
 fn some_values(edit rng: random.Rng, counts: [Size]) -> List<Int> {
   var values = counts.map(count => Int(rng.below(count)))
