@@ -166,20 +166,22 @@ million labels in groups. A required group of 50,000 options took 20 ms, and und
 groups of ten options took 20 ms, and under 2 seconds when its top labels excluded most options (6
 seconds if the tree was a single chain).
 
+It's also quick when the options differ in other groups, as products do in brand, or postcodes in city.
+It then divides the search by those groups. 50,000 products with four attributes took half a second with
+100 offers, and about 5 seconds with 100,000. 40,000 postcodes in 20,000 cities, each with a landmark,
+took under a second.
+
 It's slow if a long search has to be made for each of many groups or options:
 - A chain of 10,000 implications with a group at every level took 3 seconds. Twice the depth takes
   four times as long.
 - Two labels that share 1,000 groups, and that 50,000 others imply, took 2 seconds.
-- A large required group is slow if its options clash with many labels, each through different rivals.
+- A large required group is slow if its options clash with many labels, each through a different group.
   With 5,000 options, each with its own rival, and 5,000 labels that imply all of those, it took 7
-  seconds. It took as long when each option implied its own label of a second group, and some other
-  label implied that too.
+  seconds.
 - So is one whose options each imply very many labels, if some label clashes with most of them. With
   5,000 options that each imply 5,000 labels, it took 3 seconds.
 - Many required groups are slow if each has an option that implies very many labels, or that very many
   usable ones clash with. With 5,000 groups and 5,000 such labels, it took 14 seconds.
-- They're also slow if their options exclude labels of one very large group. With 5,000 required groups
-  and a group of 50,000 labels, it took 13 seconds.
 
 ## What's proved
 These hold for all rules and inputs, for calls that return. They rely on the claims of Stet's own
@@ -271,11 +273,12 @@ None of the package's own lookups can panic.
 - That the name in `:retired_in_cycle` is on the cycle. It's proved that its replacements never end.
 - The wording of messages, and reading rules from JSON.
 - That calls end, and are quick on 100,000 rules of a dozen shapes, apart from the slow cases above.
-  `unusable` is also tried on those shapes with a required group of 50,000 options, and filling and
-  resetting on 50,000 groups.
+  `unusable` is also tried on those shapes with a required group of 50,000 options, and on catalogues
+  and postcodes. Filling and resetting are tried on 50,000 groups, and sets on 500,000 retired names.
 
 The tests are examples, and a comparison with a plain model on 2,000 random sets of rules, 2,000 more
-with defaults (with and without resets), and 1,000 more for `unusable`.
+with defaults (with and without resets), and 1,000 more for `unusable`. On 30 random catalogues,
+`unusable` is also compared with checking each label beside every product.
 
 Nothing is promised about which is reported of several faults of one kind, several mistakes in the
 rules, several conflicts of one unusable label, several groups that one label rules out, or several
