@@ -74,12 +74,6 @@ proof fn rivals_are_not_taken_out(asked: Edit, conflict: Conflict) {
   } by {
     if rival.reason.implied_by.first() is some(source) { prove rival.reason.implied_by.has(source) }
   }
-
-  prove every rival in [conflict.first, conflict.second] {
-    if asked.rules.is_due_to(rival, choice => asked.chooses(choice)) { asked.leaves(rival.label) }
-  } by {
-    if rival.reason.implied_by.first() is some(source) { prove rival.reason.implied_by.has(source) }
-  }
 }
 
 proof fn full_groups_take_no_defaults(rules: Rules, chosen: [Text]) {

@@ -100,6 +100,7 @@ proof fn no_chain_joins(rules: Rules, label: Text, id: GroupId, option: Text) {
       and (rules.leads_to_rivals(option) or not rules.implications.leads_to(option, label))
   }
 
+  // One of these serves each direction.
   implications.chains_join(rules.implications, label, option)
   implications.chains_join(rules.implications, option, label)
 }
@@ -147,9 +148,6 @@ proof fn faults_are_inherited(rules: Rules, from: Text, to: Text) {
   }
 
   implications.chains_join(rules.implications, from, to)
-  prove every option: Text {
-    if rules.clash(to, option) { rules.clash(from, option) }
-  }
 }
 
 proof fn listing_spreads(

@@ -118,7 +118,7 @@ pub fn Implications.reversed(self) -> Implications {
     every to: Text { backward.leads_to(to, from) == @leads_to(from, to) }
   } by {
     chain_runs_back(self, backward, from, to)
-    chain_runs_back(backward, self, to, from)
+    chain_runs_back(backward, self, to, from)  // This is the other direction.
   }
 
   backward
@@ -255,10 +255,6 @@ proof fn chain_stays_within(
   claim kept.leads_to(from, to) == whole.leads_to(from, to)
 
   spec all = SpecSet.of(within.keys())
-  prove every label: Text { all.has(label) == within.has(label) }
-  prove every labels: SpecSet<Text> {
-    if whole.is_closed(labels) { kept.is_closed(labels) }
-  }
 
   prove every labels: SpecSet<Text> {
     if whole.leads_to(from, to) and kept.is_closed(labels) and labels.has(from) { labels.has(to) }
