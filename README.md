@@ -86,7 +86,8 @@ made it 70 µs.
 
 A set shares its rules' retired names, so it costs the same however many there are. Stet can't keep a
 shared value in a `const`, so if your rules retire a name, call `Rules.new` when the program starts. The
-`List<Rule>` can still be a constant.
+`List<Rule>` can still be a constant. Four cores that did nothing but make sets from one such `Rules`
+lost about 0.4 µs a call to the sharing. A `Rules.new` for each core avoids that.
 
 ## Defaults
 ```stet
