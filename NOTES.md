@@ -1,11 +1,5 @@
 # Notes
 
-## Open questions
-- Must rules that retire a name fit in a caller's `const`, as they used to? A set has to know the retired
-  names without copying them, so it shares them, and Stet can't keep a shared value in a constant. For now
-  such a program doesn't compile until it calls `Rules.new` at run time. The other answer is to copy the
-  names into each set, which would slow every check and edit.
-
 ## What must always hold
 1. An accepted set has everything that its labels imply.
 2. An accepted set never has two labels that exclude each other, and has one from each group that
