@@ -62,6 +62,8 @@ test "unusable is quick to find the city that has no postcode" {
 }
 
 test "unusable is quick when each department has more brands of its own than there are departments" {
+  set_time_limit(120s)
+
   var declared: List<Rule> = [:exactly_one("product", numbered("product", 50_000), :refuse)]
   for n in 0..200 {
     declared.push(:at_most_one("brand{n}", numbered("brand{n}.", 250), :refuse))

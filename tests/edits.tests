@@ -87,3 +87,14 @@ test "choices that break newer rules are refused until an edit mends them" {
   expect rules.apply(["a", "b"], add: ["c"]) fails :conflict(Conflict { group: "a/b", .. })
   expect rules.apply(["a", "b"], remove: ["a"]).set.labels() == ["b"]
 }
+
+test "a removal by a retired name is refused by current names, and reported by the old ones" {
+  rules =
+    Rules.new([:implies("crash", "bug"), :retired("defect", "bug"), :retired("panic", "crash")])
+  expect rules.apply(["panic"], remove: ["defect"]) fails refusal
+    and "{refusal}" == "bug is still implied by crash"
+
+  outcome = rules.apply(["panic"], remove: ["defect", "crash"])
+  expect outcome.set.labels() == []
+  expect outcome.renamed.map(retired => retired.name) == ["panic", "defect"]
+}

@@ -91,3 +91,28 @@ test "a group that refuses wins over one that displaces, whichever is declared f
     ..,
   })
 }
+
+test "a displaced choice doesn't come back when its rival is removed" {
+  rules = Rules.new([:at_most_one("priority", ["low", "high"], :displace)])
+  raised = rules.apply(["low", "ui"], add: ["high"])
+  expect raised.displaced == [Displaced { label: "low", by: "high", group: "priority" }]
+
+  outcome = rules.apply(raised.set.chosen(), remove: ["high"])
+  expect outcome.set.labels() == ["ui"] and outcome.displaced == []
+}
+
+fn vehicles(policy: Policy) -> Rules {
+  Rules.new([:implies("car", "auto"), :implies("auto", "car"), :excludes("car", "bike", policy)])
+}
+
+test "it takes cascade to drop two choices that imply each other" {
+  expect vehicles(:displace).apply(["car", "auto"], add: ["bike"]) fails refusal
+    and "{refusal}" == "car (implied by auto) and bike (chosen) exclude each other in car/bike"
+
+  outcome = vehicles(:cascade).apply(["car", "auto"], add: ["bike"])
+  expect outcome.set.labels() == ["bike"]
+  expect outcome.displaced == [
+    Displaced { label: "car", by: "bike", group: "car/bike" },
+    Displaced { label: "auto", by: "bike", group: "car/bike" },
+  ]
+}

@@ -77,6 +77,22 @@ test "several options that were saved under older rules all go" {
   expect set.chosen() == [] and set.labels() == ["normal", "open", "active", "public"]
 }
 
+test "resetting a group also empties another that shares its label" {
+  sizes: List<Rule> = [
+    :exactly_one("size", ["small", "standard"], :refuse),
+    :exactly_one("plan", ["basic", "standard"], :refuse),
+    :defaults("size", ["small"]),
+  ]
+
+  rules = Rules.new(sizes + [Rule.defaults("plan", ["basic"])])
+  outcome = rules.apply(["standard"], reset: ["size"])
+  expect outcome.set.chosen() == [] and outcome.displaced == []
+  expect shown(outcome.set) == ["small: default for size", "basic: default for plan"]
+
+  expect Rules.new(sizes).apply(["standard"], reset: ["size"]) fails refusal
+    and "{refusal}" == "plan needs one of basic, standard"
+}
+
 test "the first name with no default is refused, before any other fault" {
   both = each(List<Text>(), ["bug"])
   expect tickets().apply([], both, both, reset: ["priority", "severity", "kind"]) fails refusal
@@ -140,6 +156,24 @@ test "a group doesn't defend a label that's reset or removed, though a displaced
   expect outcome.displaced
     == [Displaced { label: "fixed", by: "reopened", group: "fixed/reopened" }]
   expect rules.apply(["fixed"], add: ["reopened", "open"], remove: ["closed"]) == outcome
+}
+
+test "a group doesn't defend a label that's removed by a retired name" {
+  rules = Rules.new([
+    :implies("draft", "private"),
+    :excludes("private", "public", :refuse),
+    :excludes("draft", "final", :displace),
+    :retired("hush", "private"),
+  ])
+
+  expect rules.apply(["draft"], add: ["final", "public"]) fails refusal
+    and "{refusal}"
+      == "private (implied by draft) and public (chosen) exclude each other in private/public"
+
+  outcome = rules.apply(["draft"], add: ["final", "public"], remove: ["hush"])
+  expect outcome.set.labels() == ["final", "public"]
+  expect outcome.displaced == [Displaced { label: "draft", by: "final", group: "draft/final" }]
+  expect outcome.renamed == [Renamed { name: "hush", replacement: "private" }]
 }
 
 test "a group still defends any other label that a displaced choice implied" {

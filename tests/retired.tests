@@ -33,6 +33,11 @@ test "a name can have only one replacement" {
   expect Rules.new([:retired("a", "b"), :retired("a", "b")]).current_name("a") == "b"
 }
 
+test "two replacements are refused even if they end at one label" {
+  expect Rules.new([:retired("a", "b"), :retired("b", "c"), :retired("a", "c")]) fails mistake
+    and "{mistake}" == "a has two different replacements"
+}
+
 test "a cycle of replacements is refused, by a name that's on the cycle" {
   expect Rules.new([:retired("a", "a")]) fails :retired_in_cycle("a")
 

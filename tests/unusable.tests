@@ -130,6 +130,27 @@ test "a required group whose options all clash by themselves puts no other label
   expect listed.all(found => found.cause is :conflict(conflict) and conflict.group == "channel")
 }
 
+test "a label can rule out each option through a different group" {
+  rules = Rules.new([
+    :exactly_one("product", ["cap", "coat", "scarf"], :refuse),
+    :at_most_one("colour", ["red", "blue"], :refuse),
+    :at_most_one("size", ["small", "large"], :refuse),
+    :implies("cap", "red"),
+    :implies("cap", "small"),
+    :implies("coat", "blue"),
+    :implies("coat", "large"),
+    :implies("scarf", "red"),
+    :implies("sale", "blue"),
+    :implies("sale", "small"),
+    :implies("promo", "red"),
+    :implies("promo", "large"),
+  ])
+
+  expect rules.unusable().map(found => "{found}")
+    == ["sale is unusable: it rules out every option of product"]
+  expect rules.check(["promo", "scarf"]).chosen() == ["promo", "scarf"]
+}
+
 test "a label isn't listed if it takes two required groups to rule it out" {
   policy = each(Policy.all)
   rules = Rules.new([
