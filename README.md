@@ -216,7 +216,7 @@ library. `stet prove --list-claims` prints them as they're written.
 - Two sets are `==` exactly when they have the same labels for the same reasons, in any order.
 
 **Defaults**
-- The defaults in use are exactly those that the steps under "Defaults" above take. defaulting.stet
+- The defaults in use are exactly those that the steps under "Defaults" above take. specs/defaults.stet
   defines them.
 - A default in use is never in `chosen()`.
 - If a check, or an edit with no resets, is accepted without the default rules, it's accepted with them,
@@ -225,7 +225,7 @@ library. `stet prove --list-claims` prints them as they're written.
 
 **Edits**
 - `apply` accepts an edit exactly when it has none of these faults, and otherwise refuses it for the
-  first that it has. meaning.stet defines them.
+  first that it has. specs/edits.stet defines them.
   1. A name to reset isn't that of a required group with defaults.
   2. A label is both added and removed.
   3. The additions, with their implications, include two rivals.

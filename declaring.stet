@@ -8,7 +8,7 @@ pub fn Rules.new(declared: [Rule]) -> Rules fails BadRule {
   claim if succeeds { result.has_implications_of(declared) }
   claim if succeeds { result.has_groups_of(declared) }
   claim if succeeds {
-    defaults.match_rules(result.defaults, declared, result.renames, result.groups)
+    default_rules.match_rules(result.defaults, declared, result.renames, result.groups)
   }
 
   // Rules are refused just when they have a mistake, and for one that they have.
@@ -116,7 +116,7 @@ spec fn has_mistake(declared: [Rule], mistake: BadRule) -> Bool {
     :no_options(_) | :excludes_itself(_) => Renames.new(declared) returns names
       and any rule in declared { is_mistaken(names, rule, mistake) }
     :no_required_group(_) | :no_defaults(_) | :not_an_option(_, _) | :defaults_twice(_) =>
-      Renames.new(declared) returns names and defaults.have_mistake(declared, names, mistake)
+      Renames.new(declared) returns names and default_rules.have_mistake(declared, names, mistake)
   }
 }
 

@@ -1,4 +1,5 @@
-// Applies a user's additions, removals and resets to their choices.
+// Applies a user's additions, removals and resets to their choices. This is the code for what
+// specs/edits.stet specifies.
 
 part of labelsets
 

@@ -1,4 +1,5 @@
-// Fills the required groups that the choices leave empty, from their defaults.
+// Fills the required groups that the choices leave empty, from their defaults. This is the code
+// for what specs/defaults.stet specifies.
 
 part of labelsets
 

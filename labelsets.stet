@@ -5,24 +5,29 @@ pub module
 
 must only panic explicitly
 
+// The code.
 part declaring
-part defaulting
-part dividing
 part editing
 part filling
-part harms
-part meaning
+part unusable
+part unusable/dividing
+part unusable/ruling_out
+
+// What the code should do, in words that don't depend on it.
+part specs/defaults
+part specs/edits
+part specs/harms
+
+// The lemmas that tie the two together.
 part proofs/declaring
 part proofs/editing
 part proofs/filling
 part proofs/harms
-part proofs/required
-part required
-part unusable
+part proofs/unusable
 
 import ./rules/clashes { Clashes }
 import ./rules/contests { Contest, Contests }
-import ./rules/defaults { Defaults, read_defaults }
+import ./rules/default_rules { Defaults, read_defaults }
 import ./rules/groups { Group, GroupId, Groups, Holders }
 import ./rules/implications { Implications }
 import ./rules/reasons {
@@ -57,7 +62,7 @@ pub type Rules {
     if @implications.is_implied(label) { @renames.current(label) == label }
   }
   claim use_current_names(@renames, @implications, @groups)
-  claim defaults.are_options(@defaults, @groups)
+  claim default_rules.are_options(@defaults, @groups)
 
 // A set of labels that some rules have accepted.
 pub type LabelSet {

@@ -6,7 +6,7 @@ part of labelsets
 proof fn required_groups_agree(rules: Rules, declared: [Rule]) {
   require rules.has_groups_of(declared)
   require every name: Text { not is_duplicate_group(declared, name) }
-  claim defaults.has_required_groups_of(rules.groups, declared, rules.renames)
+  claim default_rules.has_required_groups_of(rules.groups, declared, rules.renames)
 
   prove every name: Text {
     every i in 0..declared.size {

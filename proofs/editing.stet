@@ -1,4 +1,4 @@
-// Lemmas that tie each stage of `apply` to what meaning.stet says of the edit.
+// Lemmas that tie each stage of `apply` to what specs/edits.stet says of the edit.
 
 part of labelsets
 

@@ -1,4 +1,4 @@
-// Lemmas that tie the filling of groups to what defaulting.stet says of it.
+// Lemmas that tie the filling of groups to what specs/defaults.stet says of it.
 
 part of labelsets
 

@@ -1,4 +1,4 @@
-// Lemmas for harms.stet.
+// Lemmas for specs/harms.stet.
 
 part of labelsets
 

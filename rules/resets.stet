@@ -1,6 +1,6 @@
 // The required groups that an edit empties, so that they take their defaults again.
 
-import ./defaults { Defaults, are_options }
+import ./default_rules { Defaults, are_options }
 import ./groups { GroupId, Groups }
 import ./reasons { Reasons }
 import ./refusal { Refusal }

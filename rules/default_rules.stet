@@ -1,4 +1,5 @@
-// The labels that required groups fall back on, when the choices leave them empty.
+// Checks and reads the `defaults` rules, which give the labels that required groups fall back on.
+// filling.stet puts them to use.
 
 import ./groups { GroupId, Groups }
 import ./renames { Renames }

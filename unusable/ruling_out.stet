@@ -1,4 +1,4 @@
-// Finds the labels that rule out every option of a required group.
+// A step of `unusable`, which finds the labels that rule out every option of a required group.
 
 part of labelsets
 

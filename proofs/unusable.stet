@@ -1,4 +1,4 @@
-// Terms and lemmas for the search in required.stet.
+// Terms and lemmas for the steps in unusable/.
 
 part of labelsets
 

@@ -1,5 +1,5 @@
 // Harms that must never happen. They're worded without the rules for displacing or the list of
-// faults, so a mistake that `apply` shares with meaning.stet would still show here.
+// faults, so a mistake that `apply` shares with specs/edits.stet would still show here.
 
 part of labelsets
 
