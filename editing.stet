@@ -106,7 +106,7 @@ pub fn Rules.apply(
   proof additions_agree(asked, incoming)
 
   contested = Contests.find(@groups, explain(@implications, kept), incoming)
-  displaced = contested.displaced(@groups)
+  displaced = contested.displaced_choices(@groups)
   prove every label: Text { kept.has(label) == asked.keeps(label) }
   proof contests_agree(asked, contested)
   prove every label: Text { displaced.has(label) == asked.displaces(label) }

@@ -25,7 +25,7 @@ Unusable is Shown {
 pub fn Rules.unusable(self) -> List<Unusable> {
   claim every label: Text {
     result.any(found => found.label == label)
-      == (@leads_to_rivals(label) or any id: GroupId { @rules_out(label, id) })
+      == (@clashes_by_itself(label) or any id: GroupId { @rules_out(label, id) })
   }
 
   claim every found in result { @is_true(found) }
@@ -59,7 +59,7 @@ fn Rules.own_conflicts(self, backward: Implications) -> Map<Text, Conflict> {
     }
   }
 
-  prove every label: Text { conflicts.has(label) == @leads_to_rivals(label) }
+  prove every label: Text { conflicts.has(label) == @clashes_by_itself(label) }
 
   conflicts
 }
@@ -75,7 +75,7 @@ fn Rules.in_declared_order(self, take conflicts: Map<Text, Conflict>) -> List<Un
 
   sources = @implications.sources()
   prove every label: Text {
-    if @leads_to_rivals(label) { sources.has(label) }
+    if @clashes_by_itself(label) { sources.has(label) }
   } by {
     implications.only_sources_lead_on(@implications, label)
   }
@@ -192,7 +192,7 @@ spec fn Rules.is_true(self, found: Unusable) -> Bool {
 
 spec fn Rules.is_own_conflict(self, label: Str, conflict: Conflict) -> Bool {
   opaque
-  @leads_to_rivals(label) and @is_conflict_among(conflict, choice => choice == label)
+  @clashes_by_itself(label) and @is_conflict_among(conflict, choice => choice == label)
 }
 
 spec fn Rules.are_own_conflicts(self, conflicts: Map<Text, Conflict>) -> Bool {
@@ -201,17 +201,17 @@ spec fn Rules.are_own_conflicts(self, conflicts: Map<Text, Conflict>) -> Bool {
 
 spec fn Rules.are_all_own_conflicts(self, conflicts: Map<Text, Conflict>) -> Bool {
   @are_own_conflicts(conflicts)
-    and every label: Text { conflicts.has(label) == @leads_to_rivals(label) }
+    and every label: Text { conflicts.has(label) == @clashes_by_itself(label) }
 }
 
 // Whether each label that leads to two of this group's has a conflict.
 spec fn Rules.has_all_of_group(self, conflicts: Map<Text, Conflict>, id: GroupId) -> Bool {
   every label: Text {
-    if @leads_to_rivals_in(id, label) { conflicts.has(label) }
+    if @clashes_by_itself_in(id, label) { conflicts.has(label) }
   }
 }
 
-spec fn Rules.leads_to_rivals_in(self, id: GroupId, label: Str) -> Bool {
+spec fn Rules.clashes_by_itself_in(self, id: GroupId, label: Str) -> Bool {
   opaque
   any a: Text {
     any b: Text {
@@ -224,7 +224,8 @@ spec fn Rules.leads_to_rivals_in(self, id: GroupId, label: Str) -> Bool {
   }
 }
 
-spec fn Rules.leads_to_rivals(self, label: Str) -> Bool {
+// Whether the label, with all that it implies, includes two rivals.
+spec fn Rules.clashes_by_itself(self, label: Str) -> Bool {
   any a: Text {
     any b: Text {
       @implications.leads_to(label, a)

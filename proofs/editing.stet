@@ -36,7 +36,7 @@ proof fn contests_agree(asked: Edit, contested: Contests) {
   require contested.are_all_in(asked.rules.groups)
   claim every contest: Contest { contested.all.has(contest) == asked.causes(contest) }
   claim every label: Text {
-    contested.displace(asked.rules.groups, label) == asked.displaces(label)
+    contested.any_contest_drops(asked.rules.groups, label) == asked.displaces(label)
   }
 
   claim every lost: Displaced {
@@ -45,7 +45,7 @@ proof fn contests_agree(asked: Edit, contested: Contests) {
 
   prove every contest in contested.all {
     every label: Text {
-      contested.drop(asked.rules.groups, contest, label) == asked.drops(label, contest)
+      contested.contest_drops(asked.rules.groups, contest, label) == asked.drops(label, contest)
     }
   }
 }

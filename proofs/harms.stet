@@ -185,7 +185,7 @@ proof fn defaults_add_no_fault(asked: Edit, plain: Edit) {
 
 proof fn label_in_use_is_sound(rules: Rules, set: LabelSet, label: Text) {
   require rules.is_consistent(set) and set.reasons.has(label)
-  claim not rules.leads_to_rivals(label)
+  claim not rules.clashes_by_itself(label)
   claim every id: GroupId { not rules.rules_out(label, id) }
 
   prove every other: Text {
@@ -216,7 +216,7 @@ proof fn label_in_use_is_sound(rules: Rules, set: LabelSet, label: Text) {
 proof fn retired_name_is_in_no_clash(rules: Rules, name: Text) {
   require name.size <= Size.max_items()
   claim if rules.current_name(name) != name {
-    not rules.leads_to_rivals(name) and every id: GroupId { not rules.rules_out(name, id) }
+    not rules.clashes_by_itself(name) and every id: GroupId { not rules.rules_out(name, id) }
   } by {
     implications.only_sources_lead_on(rules.implications, name)
   }

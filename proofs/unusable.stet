@@ -5,7 +5,7 @@ part of labelsets
 // Whether these are the group's options that don't clash by themselves.
 spec fn Rules.are_sound_options(self, id: GroupId, options: [Text]) -> Bool {
   every label: Text {
-    options.has(label) == (@groups.has(id, label) and not @leads_to_rivals(label))
+    options.has(label) == (@groups.has(id, label) and not @clashes_by_itself(label))
   }
 }
 
@@ -79,14 +79,14 @@ proof fn ruling_out_is_opposing_all(rules: Rules, label: Text, id: GroupId, opti
   require rules.are_sound_options(id, options)
   claim rules.rules_out(label, id)
     == (options.size > 0
-      and not rules.leads_to_rivals(label)
+      and not rules.clashes_by_itself(label)
       and every option in options { rules.opposes(label, option) })
 
   // Of the two rivals in a clash, both come from the label, both from the option, or one from each.
   prove every option: Text {
     rules.clash(label, option)
-      == (rules.leads_to_rivals(label)
-        or rules.leads_to_rivals(option)
+      == (rules.clashes_by_itself(label)
+        or rules.clashes_by_itself(option)
         or rules.opposes(label, option))
   }
 
@@ -97,7 +97,7 @@ proof fn ruling_out_is_opposing_all(rules: Rules, label: Text, id: GroupId, opti
 proof fn no_chain_joins(rules: Rules, label: Text, id: GroupId, option: Text) {
   claim if rules.rules_out(label, id) and rules.groups.has(id, option) {
     not rules.implications.leads_to(label, option)
-      and (rules.leads_to_rivals(option) or not rules.implications.leads_to(option, label))
+      and (rules.clashes_by_itself(option) or not rules.implications.leads_to(option, label))
   }
 
   // One of these serves each direction.
@@ -119,7 +119,7 @@ proof fn ruling_out_is_unrelated(rules: Rules, label: Text, id: GroupId, options
 
 proof fn rival_is_outside(rules: Rules, label: Text, id: GroupId, option: Text, rivals: [Text]) {
   require rules.rules_out(label, id)
-  require rules.groups.has(id, option) and not rules.leads_to_rivals(option)
+  require rules.groups.has(id, option) and not rules.clashes_by_itself(option)
   require every held: Text {
     every rival: Text {
       if rules.implications.leads_to(option, held)
@@ -142,9 +142,9 @@ proof fn rival_is_outside(rules: Rules, label: Text, id: GroupId, option: Text, 
 // A label that leads to an unusable one has all of its consequences, so it's unusable too.
 proof fn faults_are_inherited(rules: Rules, from: Text, to: Text) {
   require rules.implications.leads_to(from, to)
-  claim if rules.leads_to_rivals(to) { rules.leads_to_rivals(from) }
+  claim if rules.clashes_by_itself(to) { rules.clashes_by_itself(from) }
   claim every id: GroupId {
-    if rules.rules_out(to, id) { rules.leads_to_rivals(from) or rules.rules_out(from, id) }
+    if rules.rules_out(to, id) { rules.clashes_by_itself(from) or rules.rules_out(from, id) }
   }
 
   implications.chains_join(rules.implications, from, to)
@@ -156,7 +156,7 @@ proof fn listing_spreads(
   conflicts: Map<Text, Conflict>,
   found: Map<Text, Text>,
 ) {
-  require every label: Text { conflicts.has(label) == rules.leads_to_rivals(label) }
+  require every label: Text { conflicts.has(label) == rules.clashes_by_itself(label) }
   require every label: Text { found.has(label) == rules.rules_out_any(label, ids) }
   claim rules.has_all_leading_to(conflicts, found)
 

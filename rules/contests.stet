@@ -69,17 +69,17 @@ pub fn Contests.find(groups: Groups, take held: Reasons, take incoming: Reasons)
 }
 
 // Returns the choices that the contests' policies drop, each with the first contest that drops it.
-pub fn Contests.displaced(self, groups: Groups) -> Map<Text, Displaced> {
+pub fn Contests.displaced_choices(self, groups: Groups) -> Map<Text, Displaced> {
   proved require @are_in(groups)
   claim every label, lost in result { lost.label == label and @justify(groups, lost) }
-  claim every label: Text { result.has(label) == @displace(groups, label) }
+  claim every label: Text { result.has(label) == @any_contest_drops(groups, label) }
 
   var displaced = Map<Text, Displaced>(), settled = Set<(Text, Policy)>()
   for at, contest in @all {
     invariant every holder: Text {
       every policy: Policy {
         every label: Text {
-          if settled.has((holder, policy)) and @loses(policy, holder, label) {
+          if settled.has((holder, policy)) and @policy_drops(policy, holder, label) {
             displaced.has(label)
           }
         }
@@ -94,7 +94,7 @@ pub fn Contests.displaced(self, groups: Groups) -> Map<Text, Displaced> {
     if not settled.add((contest.holder, group.policy)) { continue }
 
     spec before = displaced
-    dropped = losers(group.policy, contest.holder, @held[contest.holder])
+    dropped = choices_to_drop(group.policy, contest.holder, @held[contest.holder])
     for done, label in dropped {
       invariant every other: Text {
         displaced.has(other) == (before.has(other) or dropped[..done].has(other))
@@ -110,7 +110,7 @@ pub fn Contests.displaced(self, groups: Groups) -> Map<Text, Displaced> {
 }
 
 // Returns the choices that a policy drops to make room for a rival of the holder.
-fn losers(policy: Policy, holder: Str, reason: Reason) -> List<Text> {
+fn choices_to_drop(policy: Policy, holder: Str, reason: Reason) -> List<Text> {
   itself: List<Text> = if reason.is_chosen { [holder] } else { [] }
   match policy {
     :refuse => []
@@ -216,17 +216,19 @@ pub spec fn Contests.report(
   }
 }
 
-pub spec fn Contests.displace(self, groups: Groups, label: Str) -> Bool {
+// Whether this choice is displaced.
+pub spec fn Contests.any_contest_drops(self, groups: Groups, label: Str) -> Bool {
   opaque
-  any contest in @all { @drop(groups, contest, label) }
+  any contest in @all { @contest_drops(groups, contest, label) }
 }
 
-// Whether the contest's policy drops this choice.
-pub spec fn Contests.drop(self, groups: Groups, contest: Contest, label: Str) -> Bool {
-  contest.is_in(groups) and @loses(groups.all[contest.group].policy, contest.holder, label)
+// Whether the policy of the contest's group drops this choice.
+pub spec fn Contests.contest_drops(self, groups: Groups, contest: Contest, label: Str) -> Bool {
+  contest.is_in(groups) and @policy_drops(groups.all[contest.group].policy, contest.holder, label)
 }
 
-spec fn Contests.loses(self, policy: Policy, holder: Str, label: Str) -> Bool {
+// Whether a group with this policy drops this choice, to make room for a rival of the holder.
+spec fn Contests.policy_drops(self, policy: Policy, holder: Str, label: Str) -> Bool {
   match policy {
     :refuse => false
     :displace => label == holder and is_chosen(@held, label)
@@ -238,7 +240,7 @@ spec fn Contests.loses(self, policy: Policy, holder: Str, label: Str) -> Bool {
 // it.
 pub spec fn Contests.justify(self, groups: Groups, lost: Displaced) -> Bool {
   @incoming.has(lost.by) and any contest in @all {
-    @drop(groups, contest, lost.label)
+    @contest_drops(groups, contest, lost.label)
       and contest.newcomer == lost.by
       and groups.all[contest.group].name == lost.group
   }

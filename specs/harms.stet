@@ -310,7 +310,7 @@ pub proof fn no_label_in_use_is_unusable(rules: Rules, set: LabelSet) {
 
   no_retired_name_is_unusable(rules)
   prove every label, _ in set.reasons {
-    not rules.leads_to_rivals(label) and every id: GroupId { not rules.rules_out(label, id) }
+    not rules.clashes_by_itself(label) and every id: GroupId { not rules.rules_out(label, id) }
   } by {
     label_in_use_is_sound(rules, set, label)
   }
@@ -323,7 +323,7 @@ pub proof fn no_retired_name_is_unusable(rules: Rules) {
   }
 
   prove every label: Text {
-    if rules.leads_to_rivals(label) or any id: GroupId { rules.rules_out(label, id) } {
+    if rules.clashes_by_itself(label) or any id: GroupId { rules.rules_out(label, id) } {
       rules.current_name(label) == label
     }
   } by {

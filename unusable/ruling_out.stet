@@ -9,7 +9,7 @@ fn Rules.groups_ruled_out(
   conflicts: Map<Text, Conflict>,
 ) -> Map<Text, Text> {
   proved require backward.is_reverse_of(@implications)
-  proved require every label: Text { conflicts.has(label) == @leads_to_rivals(label) }
+  proved require every label: Text { conflicts.has(label) == @clashes_by_itself(label) }
   claim every label: Text {
     result.has(label) == any id: GroupId { @rules_out(label, id) }
   }
@@ -235,8 +235,8 @@ spec fn Rules.rules_out(self, label: Str, id: GroupId) -> Bool {
   opaque
   id < @groups.all.size
     and @groups.all[id].is_required
-    and not @leads_to_rivals(label)
-    and (any option in @groups.all[id].labels { not @leads_to_rivals(option) })
+    and not @clashes_by_itself(label)
+    and (any option in @groups.all[id].labels { not @clashes_by_itself(option) })
     and every option in @groups.all[id].labels { @clash(label, option) }
 }
 
