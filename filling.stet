@@ -64,17 +64,17 @@ fn Rules.fill(self, edit labels: Reasons, edit holders: Holders) {
   claim @is_filled(labels, chosen, @defaults_taken(chosen)) and @groups.are_held_by(holders, labels)
   claim agree_on_choices(labels, old labels)
 
-  var clashes = Clashes()
+  var known = KnownObstacles()
   for at, offered in @defaults {
     invariant @is_filled(labels, chosen, @taken_by_first(at, chosen))
-    invariant @groups.are_held_by(holders, labels) and clashes.are_in(@groups)
+    invariant @groups.are_held_by(holders, labels) and known.are_in(@groups)
     invariant agree_on_choices(labels, old labels)
 
     spec earlier = @taken_by_first(at, chosen)
     proof room_agrees(self, chosen, earlier, labels, holders)
     if holders.has(offered.group) { continue }
 
-    label = @first_that_fits(offered.labels, labels, holders, edit clashes) else continue
+    label = @first_that_fits(offered.labels, labels, holders, edit known) else continue
     spec next = Taken { group: @groups.all[offered.group].name, label }
     prove @next_default(offered, chosen, earlier) == label
     prove @taken_by_first(at + 1, chosen) == earlier + [next]
@@ -89,18 +89,22 @@ fn Rules.first_that_fits(
   offered: [Text],
   labels: Reasons,
   holders: Holders,
-  edit clashes: Clashes,
+  edit known: KnownObstacles,
 ) -> Text? {
-  proved require @groups.are_held_by(holders, labels) and clashes.are_in(@groups)
-  claim clashes.are_in(@groups)
+  proved require @groups.are_held_by(holders, labels) and known.are_in(@groups)
+  claim known.are_in(@groups)
   claim result == offered.first_where(label => @has_room_for(labels, label))
 
   for at, label in offered {
+    invariant known.are_in(@groups)
     invariant every earlier in offered[..at] { not @has_room_for(labels, earlier) }
 
     newcomers = @implications.consequences(label).filter(brought => not labels.has(brought))
     proof only_newcomers_make_rivals(self, labels, holders, label, newcomers)
-    if not clashes.find(@groups, holders, newcomers) { return label }
+    if known.keep_out(@groups, holders, newcomers) { continue }
+
+    obstacle = find_obstacle(@groups, holders, newcomers) else return label
+    known.remember(obstacle)
   }
 
   none

@@ -25,11 +25,11 @@ part proofs/filling
 part proofs/harms
 part proofs/unusable
 
-import ./rules/clashes { Clashes }
 import ./rules/contests { Contest, Contests }
 import ./rules/default_rules { Defaults, read_defaults }
 import ./rules/groups { Group, GroupId, Groups, Holders }
 import ./rules/implications { Implications }
+import ./rules/obstacles { KnownObstacles, find_obstacle }
 import ./rules/reasons {
   Reasons, add_default, agree_on_choices, agree_on_defaults, explain, explains, groups_bringing,
   has_all_implied, has_supports_of, is_chosen, is_default_for, is_implied_by, is_implied_by_default,

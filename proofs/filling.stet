@@ -148,7 +148,7 @@ proof fn only_newcomers_make_rivals(
       == (rules.implications.leads_to(candidate, label) and not labels.has(label))
   }
 
-  claim clashes.any_meets_rival(rules.groups, holders, newcomers)
+  claim obstacles.any_meets_rival(rules.groups, holders, newcomers)
     == not rules.has_room_for(labels, candidate)
 
   prove every id, holder in holders { labels.has(holder) and rules.groups.has(id, holder) }
