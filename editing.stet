@@ -70,7 +70,7 @@ pub fn Rules.apply(
 
   // A refused removal or reset blames exactly the choices that would remain and imply the label.
   claim if fails :still_implied(label, by) {
-    asked.takes_out(label) and by.size > 0 and every source: Text {
+    asked.forbids(label) and by.size > 0 and every source: Text {
       by.has(source) == (asked.chooses(source) and @implications.leads_to(source, label))
     }
   }
@@ -89,19 +89,18 @@ pub fn Rules.apply(
       and every label in options { not asked.ends_up_with(label) }
   }
 
-  emptied = Resets.new(@groups, @defaults, reset)
+  withdrawn = Withdrawals.new(@groups, @defaults, @renames.current_set(remove), reset)
+  prove asked.has_withdrawals(withdrawn)
+
   added = @renames.current_set(add)
-  removed = @renames.current_set(remove)
-  prove every label: Text { removed.has(label) == asked.removes(label) }
-  for label in removed {
+  for label in withdrawn.removed {
     if added.has(label) { fail :added_and_removed(label) }
   }
 
   prove not any label: Text { asked.removes(label) and asked.adds(label) }
 
   var kept = @renames.current_set(chosen)
-  if not removed.is_empty() { kept.retain(label => not removed.has(label)) }
-  emptied.take_out(@groups, edit kept)
+  withdrawn.remove_from(@groups, edit kept)
   incoming = explain(@implications, added)
   proof additions_agree(asked, incoming)
 
@@ -119,19 +118,18 @@ pub fn Rules.apply(
 
   labels = explain(@implications, remaining)
   proof results_agree(asked, labels)
-  proof blocks_agree(asked, contested, labels, removed, emptied)
-  proof contest_reports_agree(asked, contested, labels, removed, emptied)
-  proof old_conflicts_agree(asked, contested, labels, removed, emptied)
+  proof blocks_agree(asked, contested, labels, withdrawn)
+  proof contest_reports_agree(asked, contested, labels, withdrawn)
+  proof old_conflicts_agree(asked, contested, labels, withdrawn)
 
   // A removal or reset that fails may leave a conflict too, so it's reported first, as the cause.
-  check_removed(labels, removed)
-  emptied.check(@groups, labels, contested.incoming)
-  prove not any label: Text { asked.takes_out(label) and asked.leaves(label) }
+  withdrawn.check(@groups, labels, contested.incoming)
+  prove not any label: Text { asked.forbids(label) and asked.leaves(label) }
 
-  contested.check(@groups, labels, removed, emptied)
+  contested.check(@groups, labels, withdrawn)
   proof filling_agrees(asked, remaining)
   Outcome {
-    set: @complete(remaining, labels, removed),
+    set: @complete(remaining, labels, withdrawn.removed),
     displaced: displaced.values(),
     renamed: @renames.retired_among([chosen, add, remove]),
   }
@@ -148,16 +146,4 @@ fn choices_left(
 
   kept.retain(label => not displaced.has(label))
   kept.union(added)
-}
-
-fn check_removed(labels: Reasons, removed: Set<Text>) fails Refusal {
-  claim succeeds == every label in removed { not labels.has(label) }
-  claim succeeds or fails :still_implied(_, _)
-  claim if fails :still_implied(label, by) {
-    removed.has(label) and labels.get(label) is some(reason) and reason.implied_by == by
-  }
-
-  for label in removed {
-    if labels.get(label) is some(reason) { fail :still_implied(label, reason.implied_by) }
-  }
 }

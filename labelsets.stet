@@ -37,9 +37,9 @@ import ./rules/reasons {
 }
 import ./rules/refusal
 import ./rules/renames { Renames }
-import ./rules/resets { Resets }
 import ./rules/rivalries { Rivalries }
 import ./rules/rule
+import ./rules/withdrawals { Withdrawals }
 
 pub type Rule = rule.Rule
 pub type Policy = rule.Policy

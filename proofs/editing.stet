@@ -13,9 +13,10 @@ spec fn Rules.is_made_by(self, labels: Reasons, is_choice: fn(Text) -> Bool) -> 
 }
 
 // Whether these have just the labels that the edit removes, and those that it resets.
-spec fn Edit.is_taken_out_by(self, removed: Set<Text>, emptied: Resets) -> Bool {
+spec fn Edit.has_withdrawals(self, withdrawn: Withdrawals) -> Bool {
   every label: Text {
-    removed.has(label) == @removes(label) and emptied.cover(@rules.groups, label) == @resets(label)
+    withdrawn.removed.has(label) == @removes(label)
+      and withdrawn.reset(@rules.groups, label) == @resets(label)
   }
 }
 
@@ -92,17 +93,11 @@ proof fn filling_agrees(asked: Edit, remaining: Set<Text>) {
 }
 
 // A holder that stays meets the newcomer, since additions are never displaced.
-proof fn blocks_agree(
-  asked: Edit,
-  contested: Contests,
-  labels: Reasons,
-  removed: Set<Text>,
-  emptied: Resets,
-) {
+proof fn blocks_agree(asked: Edit, contested: Contests, labels: Reasons, withdrawn: Withdrawals) {
   require every contest: Contest { contested.all.has(contest) == asked.causes(contest) }
   require every label: Text { labels.has(label) == asked.leaves(label) }
-  require asked.is_taken_out_by(removed, emptied)
-  claim if contested.block(asked.rules.groups, labels, removed, emptied) {
+  require asked.has_withdrawals(withdrawn)
+  claim if contested.block(asked.rules.groups, labels, withdrawn) {
     asked.is_vetoed() or asked.leaves_rivals()
   } else {
     not asked.is_vetoed()
@@ -118,17 +113,16 @@ proof fn contest_reports_agree(
   asked: Edit,
   contested: Contests,
   labels: Reasons,
-  removed: Set<Text>,
-  emptied: Resets,
+  withdrawn: Withdrawals,
 ) {
   require not asked.brings_in_rivals()
   require asked.rules.is_made_by(contested.held, label => asked.keeps(label))
   require asked.rules.is_made_by(contested.incoming, label => asked.adds(label))
   require asked.rules.is_made_by(labels, label => asked.chooses(label))
   require every contest: Contest { contested.all.has(contest) == asked.causes(contest) }
-  require asked.is_taken_out_by(removed, emptied)
+  require asked.has_withdrawals(withdrawn)
   claim every conflict: Conflict {
-    if contested.report(asked.rules.groups, labels, removed, emptied, conflict) {
+    if contested.report(asked.rules.groups, labels, withdrawn, conflict) {
       asked.has_conflict(conflict)
     }
   }
@@ -146,14 +140,13 @@ proof fn old_conflicts_agree(
   asked: Edit,
   contested: Contests,
   labels: Reasons,
-  removed: Set<Text>,
-  emptied: Resets,
+  withdrawn: Withdrawals,
 ) {
   require not asked.brings_in_rivals()
   require asked.rules.is_made_by(labels, label => asked.chooses(label))
   require every contest: Contest { contested.all.has(contest) == asked.causes(contest) }
   claim every conflict: Conflict {
-    if not contested.block(asked.rules.groups, labels, removed, emptied)
+    if not contested.block(asked.rules.groups, labels, withdrawn)
         and asked.rules.groups.is_conflict_in(labels, conflict) {
       asked.has_conflict(conflict)
     }
@@ -169,7 +162,7 @@ proof fn old_conflicts_agree(
             and holder != newcomer
             and labels.has(holder)
             and asked.brings_in(newcomer) {
-          contested.block(groups, labels, removed, emptied)
+          contested.block(groups, labels, withdrawn)
         }
       }
     }

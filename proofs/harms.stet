@@ -62,7 +62,7 @@ proof fn newcomer_is_vetoed(asked: Edit, id: GroupId, holder: Text) {
   }
 }
 
-proof fn rivals_are_not_taken_out(asked: Edit, conflict: Conflict) {
+proof fn rivals_are_not_withdrawn(asked: Edit, conflict: Conflict) {
   require asked.first_fault() is some(:rival_additions | :other_conflict)
   require asked.has_conflict(conflict)
   claim every label in [conflict.first.label, conflict.second.label] {

@@ -3,13 +3,14 @@
 import ./groups { GroupId, Groups }
 import ./reasons { Reason, Reasons, is_chosen, is_implied_by }
 import ./refusal { Conflict, Refusal, Rival }
-import ./resets { Resets }
 import ./rule { Policy }
+import ./withdrawals { Withdrawals }
 
 // Two labels that want one group's place. Either may be chosen or implied.
 pub data Contest { group: GroupId, holder: Text, newcomer: Text }
 
-// Every contest between what a set holds, after an edit's removals, and what the edit brings in.
+// Every contest between what a set holds, after an edit's removals and resets, and what the edit
+// brings in.
 pub type Contests {
   pub readonly held: Reasons,
   pub readonly incoming: Reasons,
@@ -119,40 +120,64 @@ fn choices_to_drop(policy: Policy, holder: Str, reason: Reason) -> List<Text> {
   }
 }
 
-// Refuses the edit if a holder is still among the labels that it would leave. A group that refuses
-// newcomers does so even if another group has displaced its holder, unless that's removed or reset.
-pub fn Contests.check(self, groups: Groups, after: Reasons, removed: Set<Text>, emptied: Resets)
-    fails Refusal {
+// Refuses the edit for the first contest that blocks it. One does if its holder is still among the
+// labels that the edit would leave, or if its group defends the holder.
+pub fn Contests.check(self, groups: Groups, after: Reasons, withdrawn: Withdrawals) fails Refusal {
   proved require @are_in(groups)
   claim succeeds or fails :conflict(_)
-  claim fails == @block(groups, after, removed, emptied)
-  claim if fails :conflict(conflict) { @report(groups, after, removed, emptied, conflict) }
+  claim fails == @block(groups, after, withdrawn)
+  claim if fails :conflict(conflict) { @report(groups, after, withdrawn, conflict) }
 
-  // A holder may have many rivals, and its groups needn't be read again for each.
-  var undefended = Set<Text>()
+  defended = @defended_holders(groups, after, withdrawn)
   for contest in @all {
-    invariant every label in undefended { removed.has(label) or emptied.cover(groups, label) }
-
     group = groups.all[contest.group]
-    if not after.has(contest.holder) {
-      if group.policy is not :refuse or undefended.has(contest.holder) { continue }
-      if removed.has(contest.holder) or emptied.have_option(groups, contest.holder) {
-        undefended.add(contest.holder)
-        continue
-      }
+    if after.has(contest.holder) or (group.policy is :refuse and defended.has(contest.holder)) {
+      reason = after.get(contest.holder) else @held[contest.holder]
+      first = Rival { label: contest.holder, reason }
+      second = Rival { label: contest.newcomer, reason: @incoming[contest.newcomer] }
+      fail :conflict(Conflict { group: group.name, first, second })
     }
-
-    reason = after.get(contest.holder) else @held[contest.holder]
-    first = Rival { label: contest.holder, reason }
-    second = Rival { label: contest.newcomer, reason: @incoming[contest.newcomer] }
-    fail :conflict(Conflict { group: group.name, first, second })
   }
 }
 
-spec fn Contest.is_defended(self, groups: Groups, removed: Set<Text>, emptied: Resets) -> Bool {
-  groups.all[@group].policy is :refuse
-    and not removed.has(@holder)
-    and not emptied.cover(groups, @holder)
+// Returns the holders that the edit wouldn't leave, but that some group defends.
+fn Contests.defended_holders(
+  self,
+  groups: Groups,
+  after: Reasons,
+  withdrawn: Withdrawals,
+) -> Set<Text> {
+  proved require @are_in(groups)
+  claim every label: Text {
+    result.has(label)
+      == (not after.has(label) and any contest in @all {
+        contest.holder == label and contest.is_defended(groups, withdrawn)
+      })
+  }
+
+  // A holder may have many rivals, so the set saves reading its groups again for each.
+  var holders = Set<Text>()
+  for at, contest in @all {
+    invariant every label: Text {
+      holders.has(label)
+        == (not after.has(label) and any seen in @all[..at] {
+          seen.holder == label and groups.all[seen.group].policy is :refuse
+        })
+    }
+
+    if groups.all[contest.group].policy is :refuse and not after.has(contest.holder) {
+      holders.add(contest.holder)
+    }
+  }
+
+  holders.retain(holder => not withdrawn.has(groups, holder))
+  holders
+}
+
+// A group that refuses defends its holder even if another group displaces it, but not if the edit
+// withdraws it.
+spec fn Contest.is_defended(self, groups: Groups, withdrawn: Withdrawals) -> Bool {
+  groups.all[@group].policy is :refuse and not withdrawn.cover(groups, @holder)
 }
 
 spec fn Contest.is_in(self, groups: Groups) -> Bool {
@@ -182,17 +207,10 @@ pub spec fn Contests.are_all_in(self, groups: Groups) -> Bool {
   }
 }
 
-pub spec fn Contests.block(
-  self,
-  groups: Groups,
-  after: Reasons,
-  removed: Set<Text>,
-  emptied: Resets,
-) -> Bool {
+pub spec fn Contests.block(self, groups: Groups, after: Reasons, withdrawn: Withdrawals) -> Bool {
   opaque
   any contest in @all {
-    contest.is_in(groups)
-      and (contest.is_defended(groups, removed, emptied) or after.has(contest.holder))
+    contest.is_in(groups) and (contest.is_defended(groups, withdrawn) or after.has(contest.holder))
   }
 }
 
@@ -201,8 +219,7 @@ pub spec fn Contests.report(
   self,
   groups: Groups,
   after: Reasons,
-  removed: Set<Text>,
-  emptied: Resets,
+  withdrawn: Withdrawals,
   conflict: Conflict,
 ) -> Bool {
   opaque
@@ -211,7 +228,7 @@ pub spec fn Contests.report(
       and if after.has(contest.holder) {
         conflict.first.is_in(after)
       } else {
-        conflict.first.is_in(@held) and contest.is_defended(groups, removed, emptied)
+        conflict.first.is_in(@held) and contest.is_defended(groups, withdrawn)
       }
   }
 }

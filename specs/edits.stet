@@ -16,15 +16,19 @@ spec fn Edit.adds(self, label: Str) -> Bool { @rules.renames.is_named(@add, labe
 spec fn Edit.removes(self, label: Str) -> Bool { @rules.renames.is_named(@remove, label) }
 
 // Whether this label is an option of a group that's reset.
-spec fn Edit.resets(self, label: Str) -> Bool { resets.is_option_of(@rules.groups, @reset, label) }
+spec fn Edit.resets(self, label: Str) -> Bool {
+  withdrawals.is_option_of(@rules.groups, @reset, label)
+}
 
 // Whether no choice may give this label after the edit. Additions can undo a reset, but not a
 // removal.
-spec fn Edit.takes_out(self, label: Str) -> Bool {
+spec fn Edit.forbids(self, label: Str) -> Bool {
   @removes(label) or (@resets(label) and not @brings_in(label))
 }
 
-spec fn Rules.can_reset(self, name: Str) -> Bool { resets.has_default(@groups, @defaults, name) }
+spec fn Rules.can_reset(self, name: Str) -> Bool {
+  withdrawals.has_default(@groups, @defaults, name)
+}
 
 // Whether this is an earlier choice that isn't removed or reset. It may still be displaced.
 spec fn Edit.keeps(self, label: Str) -> Bool {
@@ -125,7 +129,7 @@ spec fn Edit.first_fault(self) -> Fault? {
   if any name in @reset { not @rules.can_reset(name) } { return :no_default }
   if any label: Text { @removes(label) and @adds(label) } { return :added_and_removed }
   if @brings_in_rivals() { return :rival_additions }
-  if any label: Text { @takes_out(label) and @leaves(label) } { return :still_implied }
+  if any label: Text { @forbids(label) and @leaves(label) } { return :still_implied }
   if @is_vetoed() or @leaves_rivals() { return :other_conflict }
   if any label: Text { @removes(label) and @ends_up_with(label) } { return :comes_with_default }
   if not @rules.fills_groups(@choices()) { return :missing }

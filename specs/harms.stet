@@ -30,7 +30,7 @@ spec fn Edit.is_harmless(self) -> Bool {
   @rules.allow(label => @holds(label) or @brings_in(label))
     and (every name in @reset { @rules.can_reset(name) })
     and every label: Text {
-      if @takes_out(label) { not @holds(label) and not @brings_in(label) }
+      if @forbids(label) { not @holds(label) and not @brings_in(label) }
     }
 }
 
@@ -103,7 +103,7 @@ pub proof fn what_is_taken_out_is_in_no_conflict(
   }
 
   if rules.apply(chosen, add, remove, reset) fails :conflict(conflict) {
-    rivals_are_not_taken_out(asked, conflict)
+    rivals_are_not_withdrawn(asked, conflict)
   }
 }
 
@@ -183,7 +183,7 @@ pub proof fn nothing_outlasts_a_reset(
     }
   }
 
-  prove resets.is_option_of(rules.groups, reset, option)
+  prove withdrawals.is_option_of(rules.groups, reset, option)
 }
 
 // Resetting groups that no choice gives a label is never refused, and changes nothing.
