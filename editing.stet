@@ -128,8 +128,10 @@ pub fn Rules.apply(
 
   contested.check(@groups, labels, withdrawn)
   proof filling_agrees(asked, remaining)
+  draft = @draft(remaining, labels)
+  @check_no_default_brings(withdrawn.removed, draft)
   Outcome {
-    set: @complete(remaining, labels, withdrawn.removed),
+    set: @accept(draft),
     displaced: displaced.values(),
     renamed: @renames.retired_among([chosen, add, remove]),
   }
@@ -146,4 +148,25 @@ fn choices_left(
 
   kept.retain(label => not displaced.has(label))
   kept.union(added)
+}
+
+// Refuses the edit if a label that it removes, and that no choice gives, has come with a default.
+fn Rules.check_no_default_brings(self, removed: Set<Text>, draft: Draft) fails Refusal {
+  spec chosen = draft.choices.keys()
+
+  proved require @is_draft(draft)
+  proved require every label in removed { not @follows_from(chosen, label) }
+  claim succeeds == every label in removed { not @ends_up_with(chosen, label) }
+  claim succeeds == every label in removed { not draft.labels.has(label) }
+  claim succeeds or fails :comes_with_default(_, _)
+  claim if fails :comes_with_default(label, groups) {
+    removed.has(label) and @are_groups_bringing(groups, @defaults_taken(chosen), label)
+  }
+
+  for label in removed {
+    if draft.labels.has(label) {
+      proof reasons_name_the_groups(self, chosen, draft.labels, label)
+      fail :comes_with_default(label, groups_bringing(draft.labels, label))
+    }
+  }
 }

@@ -3,57 +3,42 @@
 
 part of labelsets
 
-// Turns the labels that some choices give into a whole set, or says why they make none.
-fn Rules.complete(
-  self,
-  take choices: Set<Text>,
-  take labels: Reasons,
-  removed: Set<Text>,
-) -> LabelSet fails Refusal {
-  spec chosen = (old choices).keys()
-  spec has_no_rivals = @groups.has_no_rivals(old labels)
-  spec keeps_out_removed = every label in removed { not @ends_up_with(chosen, label) }
+// A set that has taken its defaults, but may still be missing a required group.
+type Draft { choices: Set<Text>, labels: Reasons, holders: Holders }
 
+// Adds the defaults to the labels that some choices give, unless those include two rivals.
+fn Rules.draft(self, take choices: Set<Text>, take labels: Reasons) -> Draft fails Refusal {
   proved require @is_made_by(labels, label => choices.has(label))
   proved require every label in choices { @current_name(label) == label }
-  proved require every label in removed { not labels.has(label) }
-  claim if not has_no_rivals {
-    fails :conflict(_)
-  } else if not keeps_out_removed {
-    fails :comes_with_default(_, _)
-  } else if not @fills_groups(chosen) {
-    fails :missing(_, _)
-  } else {
-    succeeds
-  }
-
-  claim if succeeds {
-    @is_consistent(result) and identical(result.choices, old choices)
-  }
-
+  claim if @groups.has_no_rivals(old labels) { succeeds } else { fails :conflict(_) }
+  claim if succeeds { @is_draft(result) and identical(result.choices, old choices) }
   claim if fails :conflict(conflict) { @groups.is_conflict_in(old labels, conflict) }
-  claim if fails :comes_with_default(label, groups) {
-    removed.has(label) and @are_groups_bringing(groups, @defaults_taken(chosen), label)
+
+  proof choices_settle(self, choices, labels)
+  var holders = @groups.holders(labels) catch conflict { fail :conflict(conflict) }
+  @fill(edit labels, edit holders)
+  proof filling_is_sound(self, choices.keys(), old labels, labels, holders)
+  Draft { choices, labels, holders }
+}
+
+// Makes a draft into a set, unless a required group is empty.
+fn Rules.accept(self, take draft: Draft) -> LabelSet fails Refusal {
+  spec chosen = (old draft).choices.keys()
+
+  proved require @is_draft(draft)
+  claim if @fills_groups(chosen) { succeeds } else { fails :missing(_, _) }
+  claim if succeeds {
+    @is_consistent(result) and identical(result.choices, (old draft).choices)
   }
 
+  claim if succeeds { identical(result.reasons, (old draft).labels) }
   claim if fails :missing(group, options) {
     @groups.require_one_of(group, options)
       and every label in options { not @ends_up_with(chosen, label) }
   }
 
-  proof choices_settle(self, choices, labels)
-  var holders = @groups.holders(labels) catch conflict { fail :conflict(conflict) }
-  @fill(edit labels, edit holders)
-  proof filling_is_sound(self, chosen, old labels, labels, holders)
-  for label in removed {
-    if labels.has(label) {
-      proof reasons_name_the_groups(self, chosen, labels, label)
-      fail :comes_with_default(label, groups_bringing(labels, label))
-    }
-  }
-
-  @groups.check_required(holders)
-  LabelSet { reasons: labels, choices, renames: @renames }
+  @groups.check_required(draft.holders)
+  LabelSet { reasons: draft.labels, choices: draft.choices, renames: @renames }
 }
 
 // Adds the defaults that come into use, and keeps `holders` up to date.

@@ -143,7 +143,7 @@ pub fn Rules.check(self, chosen: [Text]) -> LabelSet fails Refusal {
   prove every label: Text { labels.has(label) == @follows_from(chosen, label) }
 
   proof same_labels_take_same_defaults(self, chosen, choices.keys())
-  @complete(choices, labels, removed: Set())
+  @accept(@draft(choices, labels))
 }
 
 // What holds of every set that's accepted.

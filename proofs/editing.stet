@@ -76,6 +76,10 @@ proof fn filling_agrees(asked: Edit, remaining: Set<Text>) {
   require every label: Text { remaining.has(label) == asked.chooses(label) }
 
   claim every label in remaining { rules.current_name(label) == label }
+  claim every label: Text {
+    rules.follows_from(remaining.keys(), label) == asked.leaves(label)
+  }
+
   claim rules.defaults_taken(remaining.keys()) == rules.defaults_taken(asked.choices())
   claim every label: Text {
     rules.ends_up_with(remaining.keys(), label) == asked.ends_up_with(label)

@@ -6,6 +6,25 @@ spec fn choices_in(labels: Reasons) -> [Text] {
   labels.keys().filter(label => is_chosen(labels, label))
 }
 
+// Whether this has all that `is_consistent` asks of a set but its required groups, and its holders
+// tell whether it has those.
+spec fn Rules.is_draft(self, draft: Draft) -> Bool {
+  opaque
+  chosen = draft.choices.keys()
+  (every label: Text { draft.choices.has(label) == is_chosen(draft.labels, label) })
+    and has_all_implied(draft.labels, @implications)
+    and names_supports(draft.labels, @implications)
+    and @is_filled(draft.labels, chosen, @defaults_taken(chosen))
+    and @groups.has_no_rivals(draft.labels)
+    and (every label, _ in draft.labels { @current_name(label) == label })
+    and (every label: Text { draft.labels.has(label) == @ends_up_with(chosen, label) })
+    and @groups.are_held_by(draft.holders, draft.labels)
+    and @groups.has_all_required(draft.labels) == @fills_groups(chosen)
+    and @fills_groups(chosen) == every id, group in @groups.all {
+      if group.is_required { draft.holders.has(id) }
+    }
+}
+
 spec fn Rules.is_one_default_more(self, labels: Reasons, before: Reasons, next: Taken) -> Bool {
   opaque
   (every label: Text {
