@@ -12,6 +12,7 @@ part filling
 part unusable
 part unusable/dividing
 part unusable/ruling_out
+part unusable/search
 
 // What the code should do, in words that don't depend on it.
 part specs/defaults
@@ -39,6 +40,7 @@ import ./rules/refusal
 import ./rules/renames { Renames }
 import ./rules/rivalries { Rivalries }
 import ./rules/rule
+import ./rules/seen { SeenLists }
 import ./rules/withdrawals { Withdrawals }
 
 pub type Rule = rule.Rule

@@ -9,12 +9,6 @@ spec fn Rules.are_sound_options(self, id: GroupId, options: [Text]) -> Bool {
   }
 }
 
-spec fn Rules.are_consequences(self, labels: Set<Text>, starts: [Text]) -> Bool {
-  every label: Text {
-    labels.has(label) == any start in starts { @implications.leads_to(start, label) }
-  }
-}
-
 spec fn Rules.has_consequences(self, labels: Set<Text>, from: Str) -> Bool {
   opaque
   every to: Text {
@@ -53,6 +47,10 @@ spec fn Rules.opposes(self, label: Str, option: Str) -> Bool {
   }
 }
 
+spec fn Rules.opposes_all(self, label: Str, options: [Text]) -> Bool {
+  every option in options { @opposes(label, option) }
+}
+
 spec fn Rules.leads_to_rival_of(self, label: Str, contested: [Text]) -> Bool {
   opaque
   any held in contested {
@@ -67,20 +65,13 @@ spec fn Rules.leads_to_any(self, label: Str, rivals: [Text]) -> Bool {
   any rival in rivals { @implications.leads_to(label, rival) }
 }
 
-spec fn Rules.is_unrelated(self, label: Str, options: [Text]) -> Bool {
-  opaque
-  every option in options {
-    not @implications.leads_to(label, option) and not @implications.leads_to(option, label)
-  }
-}
-
 proof fn ruling_out_is_opposing_all(rules: Rules, label: Text, id: GroupId, options: [Text]) {
   require id < rules.groups.all.size and rules.groups.all[id].is_required
   require rules.are_sound_options(id, options)
   claim rules.rules_out(label, id)
     == (options.size > 0
       and not rules.clashes_by_itself(label)
-      and every option in options { rules.opposes(label, option) })
+      and rules.opposes_all(label, options))
 
   // Of the two rivals in a clash, both come from the label, both from the option, or one from each.
   prove every option: Text {
@@ -93,28 +84,13 @@ proof fn ruling_out_is_opposing_all(rules: Rules, label: Text, id: GroupId, opti
   if options.size > 0 { prove options.has(options[0]) }
 }
 
-// If either led to the other, that one would clash by itself.
-proof fn no_chain_joins(rules: Rules, label: Text, id: GroupId, option: Text) {
+// If it did, it would clash by itself.
+proof fn ruling_out_implies_no_option(rules: Rules, label: Text, id: GroupId, option: Text) {
   claim if rules.rules_out(label, id) and rules.groups.has(id, option) {
     not rules.implications.leads_to(label, option)
-      and (rules.clashes_by_itself(option) or not rules.implications.leads_to(option, label))
   }
 
-  // One of these serves each direction.
   implications.chains_join(rules.implications, label, option)
-  implications.chains_join(rules.implications, option, label)
-}
-
-proof fn ruling_out_is_unrelated(rules: Rules, label: Text, id: GroupId, options: [Text]) {
-  require rules.are_sound_options(id, options)
-  claim if rules.rules_out(label, id) { rules.is_unrelated(label, options) } by {
-    prove every option in options {
-      not rules.implications.leads_to(label, option)
-        and not rules.implications.leads_to(option, label)
-    } by {
-      no_chain_joins(rules, label, id, option)
-    }
-  }
 }
 
 proof fn rival_is_outside(rules: Rules, label: Text, id: GroupId, option: Text, rivals: [Text]) {
@@ -135,7 +111,7 @@ proof fn rival_is_outside(rules: Rules, label: Text, id: GroupId, option: Text, 
   prove every rival: Text {
     if rules.implications.leads_to(label, rival) { not rules.groups.has(id, rival) }
   } by {
-    no_chain_joins(rules, label, id, rival)
+    ruling_out_implies_no_option(rules, label, id, rival)
   }
 }
 

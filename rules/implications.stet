@@ -163,10 +163,9 @@ pub spec fn Implications.leads_back_to(self, from: Str, forward: Implications) -
   every to: Text { @leads_to(to, from) == forward.leads_to(from, to) }
 }
 
+// Whether that's so for every label.
 pub spec fn Implications.is_reverse_of(self, forward: Implications) -> Bool {
-  every from: Text {
-    every to: Text { @leads_to(to, from) == forward.leads_to(from, to) }
-  }
+  every from: Text { @leads_back_to(from, forward) }
 }
 
 // Whether one rule says that `from` implies `to`.

@@ -2,10 +2,12 @@
 // their groups.
 
 import ./groups { GroupId, Groups, is_listed }
-import ./implications { Implications }
 
 // Both indexes have just the groups that one of the given labels is in.
-pub type Rivalries { given_by_group: Map<GroupId, List<Text>>, by_label: Map<Text, List<GroupId>> }
+pub type Rivalries {
+  pub readonly given_by_group: Map<GroupId, List<Text>>,
+  pub readonly by_label: Map<Text, List<GroupId>>,
+}
   claim every label: Text {
     every id: GroupId {
       if is_listed(@by_label, label, id) { @given_by_group.has(id) }
@@ -14,9 +16,7 @@ pub type Rivalries { given_by_group: Map<GroupId, List<Text>>, by_label: Map<Tex
 
 pub fn Rivalries.new(groups: Groups, held: Set<Text>, given: Set<Text>) -> Rivalries {
   claim result.is_index_of(groups, held, given)
-  claim every id: GroupId {
-    if result.has_group(id) { id < groups.all.size }
-  }
+  claim every id, _ in result.given_by_group { id < groups.all.size }
 
   given_by_group = index_by_group(groups, given)
   Rivalries { by_label: index_by_label(groups, held, given_by_group.keys()), given_by_group }
@@ -52,23 +52,6 @@ fn Rivalries.rivals_of_one(self, label: Str) -> List<Text> {
 
   ids = @by_label.get(label) else return []
   ids.flat_map(id => @given_by_group[id]).filter(other => other != label)
-}
-
-// Returns a group that has two or more held labels, if there is one. It's the one that seems to
-// decide the most, going by how many are held, and by how many labels imply its given ones.
-pub fn Rivalries.most_decisive_group(self, backward: Implications) -> GroupId? {
-  claim if result is some(id) { @has_group(id) }
-
-  var held = Map<GroupId, Int>()
-  for _, ids in @by_label {
-    for id in ids { held.increment(id) }
-  }
-
-  @given_by_group.keys()
-    .filter(id => held.get(id) is some(count) and count > 1)
-    .max_by(
-      id => F64(held[id]) * @given_by_group[id].sum(label => F64(1 + backward.count_from(label)))
-    )
 }
 
 fn index_by_group(groups: Groups, labels: Set<Text>) -> Map<GroupId, List<Text>> {
@@ -145,8 +128,6 @@ fn index_by_label(groups: Groups, held: Set<Text>, ids: [GroupId]) -> Map<Text, 
 spec fn is_member(by_group: Map<GroupId, List<Text>>, id: GroupId, label: Str) -> Bool {
   by_group.get(id) is some(labels) and labels.has(label)
 }
-
-pub spec fn Rivalries.has_group(self, id: GroupId) -> Bool { @given_by_group.has(id) }
 
 pub spec fn Rivalries.lists(self, label: Str, rival: Str) -> Bool {
   opaque

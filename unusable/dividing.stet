@@ -1,67 +1,194 @@
-// Divides the search for the labels that rule out a required group, when it's too long to make
-// whole.
+// A step of `unusable`, which runs a search, and divides it into parts if it's too long to make
+// whole. Options that keep bringing new rivals usually differ in some group, as products do in
+// brand.
 
 part of labelsets
 
+// Dividing takes a few passes over all the labels involved, so it waits until a search has taken
+// more than that. Most end sooner.
+const passes_before_dividing = 8
+
+// This makes sure that dividing ends. A part that's this deep is searched whole.
+const most_divisions = 64
+
 // Some of the suspects, and the options to try them against.
-data Part { suspects: Set<Text>, options: Set<Text> }
+data Part { suspects: Set<Text>, options: Set<Text>, divisions_left: Size }
+
+// The suspects that a search has kept, and the parts in which they still have to be tried.
+data Progress { suspects: Set<Text>, parts: List<Part> }
 
 // Some labels, by which half of a group they lead to.
 data Sides { first: Set<Text>, second: Set<Text>, neither: Set<Text> }
 
-// Gives the same answer as `opposing_all`, from a search of each part that these rivals make.
-fn Rules.opposing_in_parts(
+// Returns the suspects that oppose every option, in their order.
+fn Rules.opposing_all(
   self,
   take suspects: Set<Text>,
   options: [Text],
-  rivals: Set<Text>,
-  divisions_left: Size,
+  backward: Implications,
 ) -> Set<Text> {
-  proved require @groups.are_all_rivals(rivals)
-  decreases (divisions_left, 1)
+  proved require backward.is_reverse_of(@implications)
+  proved require every option in options { not @clashes_by_itself(option) }
   claim every label: Text {
-    result.has(label)
-      == ((old suspects).has(label) and every option in options { @opposes(label, option) })
+    result.has(label) == ((old suspects).has(label) and @opposes_all(label, options))
   }
 
-  parts = @divide(suspects, Set.of(options), rivals)
-  for at, part in parts {
-    invariant every label: Text {
-      suspects.has(label)
-        == ((old suspects).has(label) and every earlier in parts[..at] { @passes(label, earlier) })
-    }
+  var progress = search_or_divide(Search.new(self, backward, suspects, options), most_divisions)
+  if progress.parts.is_empty() { return progress.suspects }
 
-    standing = part.suspects.intersection(suspects)
-    if standing.is_empty() or part.options.is_empty() { continue }
-
-    tried = part.options.keys()
-    backward = @implications.reversed_from(standing.keys())
-
-    // allow(deep-input): `divisions_left` starts at `most_divisions`, and falls with each division.
-    opposing = @opposing_all(
-      standing,
-      tried,
-      @implications.all_consequences(tried),
-      backward,
-      divisions_left,
-    )
-    suspects.retain(label => opposing.has(label) or not part.suspects.has(label))
-  }
-
-  suspects
+  cleared = @cleared_by(progress.parts)
+  progress.suspects.retain(label => not cleared.has(label))
+  progress.suspects
 }
 
-// Splits the rivals in half. A suspect that leads to one half opposes each option that leads to the
-// other, so those pairs are left out of the parts.
+// Searches each part, from the last to the first, and any parts that those are divided into.
+// Returns the suspects that can stand with one of their part's options.
+fn Rules.cleared_by(self, take parts: List<Part>) -> Set<Text> {
+  proved require @have_sound_options(parts)
+  claim every label: Text { result.has(label) == not @passes_all(label, old parts) }
+
+  var cleared = Set<Text>()
+  while parts.pop() is some(part) {
+    decreases parts.sum(other => most_searches(other.divisions_left))
+    invariant @have_sound_options(parts)
+    invariant every label: Text {
+      @passes_all(label, old parts) == (not cleared.has(label) and @passes_all(label, parts))
+    }
+
+    parts.append(@search_part(part, edit cleared))
+  }
+
+  cleared
+}
+
+// Tries the part's suspects that aren't cleared yet, and returns any parts that it's divided into.
+fn Rules.search_part(self, take part: Part, edit cleared: Set<Text>) -> List<Part> {
+  proved require every option in part.options { not @clashes_by_itself(option) }
+  claim @have_sound_options(result)
+  claim result.sum(other => most_searches(other.divisions_left))
+    < most_searches((old part).divisions_left)
+  claim every label: Text {
+    (not cleared.has(label) and @passes_all(label, result))
+      == (not (old cleared).has(label) and @passes(label, old part))
+  }
+
+  if part.options.is_empty() { return [] }
+
+  part.suspects.retain(label => not cleared.has(label))
+  if part.suspects.is_empty() { return [] }
+
+  // A search back through all of the implications would visit the labels of other parts too.
+  suspects = part.suspects.keys()
+  prove every label: Text {
+    suspects.has(label) == ((old part).suspects.has(label) and not cleared.has(label))
+  }
+
+  backward = @implications.reversed_from(suspects)
+  options = part.options.into_list()
+  prove every label: Text { options.has(label) == (old part).options.has(label) }
+  prove every label: Text {
+    @passes(label, old part) == (not (old part).suspects.has(label) or @opposes_all(label, options))
+  }
+
+  search = Search.new(self, backward, part.suspects, options)
+  prove every label: Text {
+    if search.suspects.has(label) { suspects.has(label) }
+  }
+
+  progress = search_or_divide(search, part.divisions_left)
+  prove every label: Text {
+    (suspects.has(label) and @opposes_all(label, options))
+      == (progress.suspects.has(label) and @passes_all(label, progress.parts))
+  }
+
+  prove every label: Text {
+    progress.suspects.has(label) or @passes_all(label, progress.parts)
+  }
+
+  prove every label: Text {
+    if progress.suspects.has(label) { suspects.has(label) }
+  }
+
+  cleared.extend(suspects.filter(label => not progress.suspects.has(label)))
+  prove every label: Text {
+    cleared.has(label)
+      == ((old cleared).has(label) or (suspects.has(label) and not progress.suspects.has(label)))
+  }
+
+  progress.parts
+}
+
+// Runs the search to its end, unless it's long and there's a group to divide the rest of it by.
+fn search_or_divide(take search: Search, divisions_left: Size) -> Progress {
+  spec rules = (old search).rules
+
+  claim every label: Text {
+    (old search).will_keep(label)
+      == (result.suspects.has(label) and rules.passes_all(label, result.parts))
+  }
+
+  claim every label: Text {
+    if result.suspects.has(label) { (old search).suspects.has(label) }
+  }
+
+  claim result.parts.size <= 4 and every part in result.parts {
+    part.divisions_left == divisions_left - 1
+      and (every label in part.suspects { result.suspects.has(label) })
+      and every option in part.options { (old search).untried.has(option) }
+  }
+
+  search.run(visit_limit: passes_before_dividing * (search.implied.size + search.relevant.size))
+  if not search.is_done() and divisions_left > 0 and search.most_decisive_group() is some(id) {
+    members = search.rules.groups.all[id].labels
+    rivals = members.intersection(search.implied).union(members.intersection(search.relevant))
+    parts = search.rules.divide(search.suspects, Set.of(search.untried), rivals, divisions_left - 1)
+    return Progress { suspects: search.suspects, parts }
+  }
+
+  search.run()
+  Progress { suspects: search.suspects, parts: [] }
+}
+
+// Returns a group in which the options bring two or more labels, if there is one. It's the one that
+// seems to decide the most, going by how many they bring, and by how many labels imply its relevant
+// ones.
+fn Search.most_decisive_group(self) -> GroupId? {
+  claim if result is some(id) { id < @rules.groups.all.size }
+
+  var brought = Map<GroupId, Int>()
+  for _, ids in @rivalries.by_label {
+    for id in ids { brought.increment(id) }
+  }
+
+  relevant = @rivalries.given_by_group
+  relevant.keys()
+    .filter(id => brought.get(id) is some(count) and count > 1)
+    .max_by(
+      id => F64(brought[id]) * relevant[id].sum(label => F64(1 + @backward.count_from(label)))
+    )
+}
+
+// Splits the rivals in half. Each suspect and each option leads to the first half, the second or
+// neither. A pair that leads to opposite halves needs no search, since its labels are rivals. The
+// four parts cover the other seven kinds of pair, as numbered here.
+//
+//                        option
+//                        first   second   neither
+//   suspect   first        3       -         4
+//             second       -       2         4
+//             neither      1       1         1
 fn Rules.divide(
   self,
   suspects: Set<Text>,
   take options: Set<Text>,
   rivals: Set<Text>,
+  divisions_left: Size,
 ) -> List<Part> {
   proved require @groups.are_all_rivals(rivals)
-  claim every part in result {
-    every option in part.options { (old options).has(option) }
+  claim result.size == 4 and every part in result {
+    part.divisions_left == divisions_left
+      and (every label in part.suspects { suspects.has(label) })
+      and every option in part.options { (old options).has(option) }
   }
 
   claim every label in suspects {
@@ -75,6 +202,7 @@ fn Rules.divide(
   second = rivals.difference(Set.of(first)).keys()
   ours = @sides(suspects, first, second)
   theirs = @sides(options, first, second)
+  sided = suspects.difference(ours.neither)
   prove every label: Text {
     every option: Text {
       if (ours.first.has(label) and theirs.second.has(option))
@@ -88,10 +216,10 @@ fn Rules.divide(
   }
 
   [
-    Part { suspects: suspects.difference(ours.neither), options: theirs.neither },
-    Part { suspects: ours.first, options: theirs.first },
-    Part { suspects: ours.second, options: theirs.second },
-    Part { suspects: ours.neither, options },
+    Part { suspects: ours.neither, options, divisions_left },
+    Part { suspects: ours.second, options: theirs.second, divisions_left },
+    Part { suspects: ours.first, options: theirs.first, divisions_left },
+    Part { suspects: sided, options: theirs.neither, divisions_left },
   ]
 }
 
@@ -115,5 +243,23 @@ fn Rules.sides(self, labels: Set<Text>, first: [Text], second: [Text]) -> Sides 
 
 // Whether the label opposes each of the part's options, if it's one of the part's suspects.
 spec fn Rules.passes(self, label: Str, part: Part) -> Bool {
+  opaque
   not part.suspects.has(label) or every option in part.options { @opposes(label, option) }
+}
+
+spec fn Rules.passes_all(self, label: Str, parts: [Part]) -> Bool {
+  every part in parts { @passes(label, part) }
+}
+
+spec fn Rules.have_sound_options(self, parts: [Part]) -> Bool {
+  every part in parts {
+    every option in part.options { not @clashes_by_itself(option) }
+  }
+}
+
+// The most searches that a part can lead to, with its own.
+spec fn most_searches(divisions_left: Int) -> Int {
+  claim result >= 1
+
+  if divisions_left <= 0 { 1 } else { 1 + 4 * most_searches(divisions_left - 1) }
 }
