@@ -60,10 +60,14 @@ pub type Rules {
   groups: Groups,
   defaults: List<Defaults>,
 }
+  // No retired name is implied, so what follows from a current name is current too.
   claim every label: Text {
     if @implications.is_implied(label) { @renames.current(label) == label }
   }
-  claim use_current_names(@renames, @implications, @groups)
+
+  // Nor is one in the other places that a rule can put it: it implies nothing, and is in no group.
+  claim sources_and_members_are_current(@renames, @implications, @groups)
+
   claim default_rules.are_options(@defaults, @groups)
 
 // A set of labels that some rules have accepted.
@@ -159,9 +163,14 @@ pub spec fn Rules.is_consistent(self, set: LabelSet) -> Bool {
     and every label, _ in set.reasons { @current_name(label) == label }
 }
 
-// Whether no retired name implies anything, or is in a group. Only a proof about `unusable` needs
-// this, so it's opaque, which keeps it out of the way of the proofs about edits.
-spec fn use_current_names(names: Renames, links: Implications, exclusions: Groups) -> Bool {
+// Whether no retired name implies anything, or is in a group. Two lemmas rely on this, which are
+// `defaults_have_current_names` and `retired_name_is_in_no_clash`. It's opaque to keep it out of
+// the way of the other proofs.
+spec fn sources_and_members_are_current(
+  names: Renames,
+  links: Implications,
+  exclusions: Groups,
+) -> Bool {
   opaque
   (every from: Text {
     every to: Text {

@@ -2,10 +2,13 @@
 
 import ./rule { BadRule, Rule }
 
-// Each retired name maps straight to the end of its chain of replacements. Every set keeps its
-// rules' Renames, so the map is shared. It's none if it would be empty, since a caller's constant
-// can't hold a Frozen.
-pub type Renames { current_names: Frozen<Map<Text, Text>>? }
+// Each retired name maps straight to the end of its chain of replacements.
+pub type Renames {
+  // Every set keeps its rules' Renames, so the map is shared, as a Frozen, and never copied. But a
+  // `const` can't hold a Frozen, so this is none if no name is retired. With an empty map there, no
+  // caller could keep any `Rules` in a constant. As it is, only those who retire a name can't.
+  current_names: Frozen<Map<Text, Text>>?,
+}
   claim if @current_names is some(ends) {
     every _, label in ends { not ends.has(label) }
   }
