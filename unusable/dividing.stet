@@ -8,11 +8,11 @@ part of labelsets
 // more than that. Most end sooner.
 const passes_before_dividing = 8
 
-// This makes sure that dividing ends. A part that's this deep is searched whole.
+// This keeps the recursion shallow. A part that's this deep is searched whole.
 const most_divisions = 64
 
 // Some of the suspects, and the options to try them against.
-data Part { suspects: Set<Text>, options: Set<Text>, divisions_left: Size }
+data Part { suspects: Set<Text>, options: Set<Text> }
 
 // The suspects that a search has kept, and the parts in which they still have to be tried.
 data Progress { suspects: Set<Text>, parts: List<Part> }
@@ -33,40 +33,44 @@ fn Rules.opposing_all(
     result.has(label) == ((old suspects).has(label) and @opposes_all(label, options))
   }
 
-  var progress = search_or_divide(Search.new(self, backward, suspects, options), most_divisions)
+  var progress = search_or_divide(Search.new(self, backward, suspects, options), may_divide: true)
   if progress.parts.is_empty() { return progress.suspects }
 
-  cleared = @cleared_by(progress.parts)
+  var cleared = Set<Text>()
+  @search_parts(progress.parts, edit cleared, most_divisions - 1)
   progress.suspects.retain(label => not cleared.has(label))
   progress.suspects
 }
 
-// Searches each part, from the last to the first, and any parts that those are divided into.
-// Returns the suspects that can stand with one of their part's options.
-fn Rules.cleared_by(self, take parts: List<Part>) -> Set<Text> {
+// Adds to `cleared` each suspect that can stand with one of the options of a part that it's in.
+fn Rules.search_parts(self, take parts: List<Part>, edit cleared: Set<Text>, divisions_left: Size) {
   proved require @have_sound_options(parts)
-  claim every label: Text { result.has(label) == not @passes_all(label, old parts) }
-
-  var cleared = Set<Text>()
-  while parts.pop() is some(part) {
-    decreases parts.sum(other => most_searches(other.divisions_left))
-    invariant @have_sound_options(parts)
-    invariant every label: Text {
-      @passes_all(label, old parts) == (not cleared.has(label) and @passes_all(label, parts))
-    }
-
-    parts.append(@search_part(part, edit cleared))
+  decreases divisions_left
+  claim every label: Text {
+    cleared.has(label) == ((old cleared).has(label) or not @passes_all(label, old parts))
   }
 
-  cleared
+  for at, part in take parts {
+    invariant every label: Text {
+      cleared.has(label) == ((old cleared).has(label) or not @passes_all(label, (old parts)[..at]))
+    }
+
+    smaller = @search_part(part, edit cleared, may_divide: divisions_left > 0)
+
+    // allow(deep-input): `divisions_left` starts below `most_divisions`, and falls with each call.
+    if divisions_left > 0 { @search_parts(smaller, edit cleared, divisions_left - 1) }
+  }
 }
 
 // Tries the part's suspects that aren't cleared yet, and returns any parts that it's divided into.
-fn Rules.search_part(self, take part: Part, edit cleared: Set<Text>) -> List<Part> {
+fn Rules.search_part(
+  self,
+  take part: Part,
+  edit cleared: Set<Text>,
+  may_divide: Bool,
+) -> List<Part> {
   proved require every option in part.options { not @clashes_by_itself(option) }
-  claim @have_sound_options(result)
-  claim result.sum(other => most_searches(other.divisions_left))
-    < most_searches((old part).divisions_left)
+  claim @have_sound_options(result) and (may_divide or result.is_empty())
   claim every label: Text {
     (not cleared.has(label) and @passes_all(label, result))
       == (not (old cleared).has(label) and @passes(label, old part))
@@ -95,7 +99,7 @@ fn Rules.search_part(self, take part: Part, edit cleared: Set<Text>) -> List<Par
     if search.suspects.has(label) { suspects.has(label) }
   }
 
-  progress = search_or_divide(search, part.divisions_left)
+  progress = search_or_divide(search, may_divide)
   prove every label: Text {
     (suspects.has(label) and @opposes_all(label, options))
       == (progress.suspects.has(label) and @passes_all(label, progress.parts))
@@ -119,7 +123,7 @@ fn Rules.search_part(self, take part: Part, edit cleared: Set<Text>) -> List<Par
 }
 
 // Runs the search to its end, unless it's long and there's a group to divide the rest of it by.
-fn search_or_divide(take search: Search, divisions_left: Size) -> Progress {
+fn search_or_divide(take search: Search, may_divide: Bool) -> Progress {
   spec rules = (old search).rules
 
   claim every label: Text {
@@ -131,17 +135,17 @@ fn search_or_divide(take search: Search, divisions_left: Size) -> Progress {
     if result.suspects.has(label) { (old search).suspects.has(label) }
   }
 
-  claim result.parts.size <= 4 and every part in result.parts {
-    part.divisions_left == divisions_left - 1
-      and (every label in part.suspects { result.suspects.has(label) })
+  claim may_divide or result.parts.is_empty()
+  claim every part in result.parts {
+    (every label in part.suspects { result.suspects.has(label) })
       and every option in part.options { (old search).untried.has(option) }
   }
 
   search.run(visit_limit: passes_before_dividing * (search.implied.size + search.relevant.size))
-  if not search.is_done() and divisions_left > 0 and search.most_decisive_group() is some(id) {
+  if may_divide and not search.is_done() and search.most_decisive_group() is some(id) {
     members = search.rules.groups.all[id].labels
     rivals = members.intersection(search.implied).union(members.intersection(search.relevant))
-    parts = search.rules.divide(search.suspects, Set.of(search.untried), rivals, divisions_left - 1)
+    parts = search.rules.divide(search.suspects, Set.of(search.untried), rivals)
     return Progress { suspects: search.suspects, parts }
   }
 
@@ -174,20 +178,18 @@ fn Search.most_decisive_group(self) -> GroupId? {
 //
 //                        option
 //                        first   second   neither
-//   suspect   first        3       -         4
-//             second       -       2         4
-//             neither      1       1         1
+//   suspect   first        2       -         1
+//             second       -       3         1
+//             neither      4       4         4
 fn Rules.divide(
   self,
   suspects: Set<Text>,
   take options: Set<Text>,
   rivals: Set<Text>,
-  divisions_left: Size,
 ) -> List<Part> {
   proved require @groups.are_all_rivals(rivals)
-  claim result.size == 4 and every part in result {
-    part.divisions_left == divisions_left
-      and (every label in part.suspects { suspects.has(label) })
+  claim every part in result {
+    (every label in part.suspects { suspects.has(label) })
       and every option in part.options { (old options).has(option) }
   }
 
@@ -202,7 +204,6 @@ fn Rules.divide(
   second = rivals.difference(Set.of(first)).keys()
   ours = @sides(suspects, first, second)
   theirs = @sides(options, first, second)
-  sided = suspects.difference(ours.neither)
   prove every label: Text {
     every option: Text {
       if (ours.first.has(label) and theirs.second.has(option))
@@ -216,10 +217,10 @@ fn Rules.divide(
   }
 
   [
-    Part { suspects: ours.neither, options, divisions_left },
-    Part { suspects: ours.second, options: theirs.second, divisions_left },
-    Part { suspects: ours.first, options: theirs.first, divisions_left },
-    Part { suspects: sided, options: theirs.neither, divisions_left },
+    Part { suspects: suspects.difference(ours.neither), options: theirs.neither },
+    Part { suspects: ours.first, options: theirs.first },
+    Part { suspects: ours.second, options: theirs.second },
+    Part { suspects: ours.neither, options },
   ]
 }
 
@@ -255,11 +256,4 @@ spec fn Rules.have_sound_options(self, parts: [Part]) -> Bool {
   every part in parts {
     every option in part.options { not @clashes_by_itself(option) }
   }
-}
-
-// The most searches that a part can lead to, with its own.
-spec fn most_searches(divisions_left: Int) -> Int {
-  claim result >= 1
-
-  if divisions_left <= 0 { 1 } else { 1 + 4 * most_searches(divisions_left - 1) }
 }
