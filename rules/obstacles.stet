@@ -4,7 +4,7 @@
 import ./groups { GroupId, Groups, Holders }
 
 // A newcomer, and a group in which it would meet a rival.
-pub data Obstacle { label: Text, group: GroupId }
+pub data Obstacle { label: Str, group: GroupId }
 
 // A cache of the obstacles that earlier defaults met. Very many defaults may imply one label that's
 // in very many groups, so it pays to try these first. They don't affect any answer.
@@ -40,7 +40,8 @@ pub fn find_obstacle(groups: Groups, holders: Holders, newcomers: Set<Text>) -> 
   claim if result is some(found) { groups.has(found.group, found.label) }
 
   // The labels in the most groups go last, since another may settle the matter sooner.
-  in_order = newcomers.keys().sorted_by(label => groups.of(label).size)
+  var in_order = List.filled_by(newcomers.size, at => newcomers.key_at(at)[..])
+  in_order.sort_by(label => groups.of(label).size)
   prove every label: Text { in_order.has(label) == newcomers.has(label) }
   for at, label in in_order {
     invariant every earlier in in_order[..at] {
