@@ -1,15 +1,9 @@
 // Large required groups whose options imply labels of other groups, as in a shop's catalogue.
 // Trying every option against every label runs out of time.
 
-import labelsets { Rule, Rules, Unusable }
+import labelsets { Rule, Rules }
 import random
-
-fn numbered(prefix: Str, count: Size) -> List<Text> { List.filled_by(count, n => "{prefix}{n}") }
-
-fn expect_ruling_out(declared: [Rule], group: Text, labels: [Text]) {
-  expect Rules.new(declared).unusable().sorted_by(found => found.label)
-    == labels.sorted().map(label => Unusable { label, cause: :rules_out(group) })
-}
+import ./helpers { expect_ruling_out, numbered }
 
 const attributes: List<(Text, Size)> = [
   ("brand", 301),
@@ -33,13 +27,14 @@ fn shop() -> List<Rule> {
   declared
 }
 
-test "unusable is quick on a catalogue with offers" { expect_ruling_out(shop(), "product", []) }
+test "unusable is quick on a catalogue with offers" {
+  expect_ruling_out(Rules.new(shop()).unusable(), "product", [])
+}
 
 test "unusable is quick to find the offer that no product matches" {
   wanted: List<Text> = ["brand34", "colour0", "size5", "category45"]
-  expect_ruling_out(shop() + wanted.map(label => Rule.implies("stale", label)), "product", [
-    "stale",
-  ])
+  rules = Rules.new(shop() + wanted.map(label => Rule.implies("stale", label)))
+  expect_ruling_out(rules.unusable(), "product", ["stale"])
 }
 
 fn postcodes(cities: Size) -> List<Rule> {
@@ -54,11 +49,13 @@ fn postcodes(cities: Size) -> List<Rule> {
 }
 
 test "unusable is quick on postcodes and landmarks" {
-  expect_ruling_out(postcodes(cities: 20_000), "postcode", [])
+  expect_ruling_out(Rules.new(postcodes(cities: 20_000)).unusable(), "postcode", [])
 }
 
 test "unusable is quick to find the city that has no postcode" {
-  expect_ruling_out(postcodes(cities: 20_001), "postcode", ["city20000", "landmark20000"])
+  expect_ruling_out(Rules.new(postcodes(cities: 20_001)).unusable(), "postcode", [
+    "city20000", "landmark20000",
+  ])
 }
 
 test "unusable is quick when each department has more brands of its own than there are departments" {
@@ -76,7 +73,7 @@ test "unusable is quick when each department has more brands of its own than the
     }
   }
 
-  expect_ruling_out(declared, "product", [])
+  expect_ruling_out(Rules.new(declared).unusable(), "product", [])
 }
 
 // Draws a value for each attribute, so that they add up to an even number. Each count is even.
@@ -119,7 +116,7 @@ test "unusable is quick on drawn catalogues with many offers, in any order" {
 
   declared.push(:exactly_one("product", numbered("product", products.size), :refuse))
   rng.shuffle(edit declared)
-  expect_ruling_out(declared, "product", unusable)
+  expect_ruling_out(Rules.new(declared).unusable(), "product", unusable)
 }
 
 // Here a product may lack an attribute or exclude an offer, and other labels may imply an offer.
@@ -151,11 +148,8 @@ test "unusable agrees with trying every product, on untidy catalogues" {
     optional = Rules.new(declared)
     unusable =
       labels.filter(label => products.all(product => not accepts(optional, [label, product])))
-    expect_ruling_out(
-      declared + [Rule.exactly_one("product", products, :refuse)],
-      "product",
-      unusable,
-    )
+    required = Rules.new(declared + [Rule.exactly_one("product", products, :refuse)])
+    expect_ruling_out(required.unusable(), "product", unusable)
     ruling_out += unusable.size
     spared += labels.size - unusable.size
   }

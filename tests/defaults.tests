@@ -1,30 +1,5 @@
-import labelsets { LabelSet, Policy, Reason, Rule, Rules }
-
-const usual_defaults: List<Rule> = [
-  :defaults("priority", ["normal"]),
-  :defaults("status", ["open"]),
-  :defaults("audience", ["public", "staff"]),
-]
-
-fn tickets(more: [Rule] = [], defaults: [Rule] = usual_defaults) -> Rules {
-  declared: List<Rule> = [
-    :exactly_one("priority", ["low", "normal", "high"], :displace),
-    :exactly_one("status", ["open", "closed"], :refuse),
-    :exactly_one("audience", ["public", "staff", "legal"], :refuse),
-    :implies("outage", "high"),
-    :implies("open", "active"),
-    :excludes("security", "public", :refuse),
-  ]
-
-  Rules.new(declared + defaults + more)
-}
-
-fn shown(set: LabelSet) -> List<Text> { set.reasons.map((label, reason) => "{label}: {reason}") }
-
-fn refusal_of(rules: Rules, chosen: [Text], add: [Text] = [], remove: [Text] = []) -> Text {
-  _ = rules.apply(chosen, add, remove) catch refusal { return "{refusal}" }
-  "accepted"
-}
+import labelsets { Policy, Reason, Rule, Rules }
+import ./helpers { refusal_of, shown, tickets, usual_defaults }
 
 test "only a required group can have defaults" {
   expect tickets([:defaults("severity", ["low"])]) fails :no_required_group("severity")

@@ -1,6 +1,6 @@
 import labelsets { Conflict, Reason, Renamed, Rules }
 
-fn tickets() -> Rules {
+fn bugs() -> Rules {
   Rules.new([
     :implies("crash", "bug"),
     :implies("leak", "bug"),
@@ -10,7 +10,7 @@ fn tickets() -> Rules {
 }
 
 test "an implied label disappears with its last support, and not before" {
-  rules = tickets()
+  rules = bugs()
   set = rules.apply(["crash", "leak"], remove: ["crash"]).set
   expect set.labels() == ["leak", "bug", "triage"]
   expect rules.apply(set.chosen(), remove: ["leak"]).set.labels().is_empty()
@@ -22,14 +22,14 @@ test "labels that imply each other don't keep each other alive" {
 }
 
 test "adding an implied label makes it a choice, which outlives its support" {
-  rules = tickets()
+  rules = bugs()
   set = rules.apply(["crash"], add: ["bug"]).set
   expect set.reasons["bug"] == Reason { is_chosen: true, implied_by: ["crash"] }
   expect rules.apply(set.chosen(), remove: ["crash"]).set.labels() == ["bug", "triage"]
 }
 
 test "removing an implied label is refused, naming the choices that would remain" {
-  rules = tickets()
+  rules = bugs()
   expect rules.apply(["crash", "ui", "leak"], remove: ["triage"]) fails :still_implied("triage", [
     "crash", "leak",
   ])
@@ -40,25 +40,25 @@ test "removing an implied label is refused, naming the choices that would remain
 }
 
 test "a label that's chosen as well as implied can't be removed either" {
-  expect tickets().apply(["crash", "bug"], remove: ["bug"]) fails :still_implied("bug", ["crash"])
+  expect bugs().apply(["crash", "bug"], remove: ["bug"]) fails :still_implied("bug", ["crash"])
 }
 
 test "an implied label can be removed together with its supports" {
-  expect tickets().apply(["crash", "ui"], remove: ["bug", "crash"]).set.labels() == ["ui"]
+  expect bugs().apply(["crash", "ui"], remove: ["bug", "crash"]).set.labels() == ["ui"]
 }
 
 test "adding a choice again, or removing an absent label, changes nothing" {
-  set = tickets().apply(["crash", "ui"], add: ["crash"], remove: ["leak"]).set
-  expect set == tickets().check(["crash", "ui"])
+  set = bugs().apply(["crash", "ui"], add: ["crash"], remove: ["leak"]).set
+  expect set == bugs().check(["crash", "ui"])
   expect set.chosen() == ["crash", "ui"]
 }
 
 test "an edit can't add and remove one label, under any of its names" {
-  expect tickets().apply([], add: ["defect"], remove: ["bug"]) fails :added_and_removed("bug")
+  expect bugs().apply([], add: ["defect"], remove: ["bug"]) fails :added_and_removed("bug")
 }
 
 test "a retired name is replaced wherever an edit meets it, and reported once" {
-  rules = tickets()
+  rules = bugs()
   report = [Renamed { name: "defect", replacement: "bug" }]
   expect rules.apply(["defect"]).renamed == report
   expect rules.apply([], add: ["defect", "defect"]).renamed == report

@@ -1,10 +1,9 @@
 // Sizes at which a recursion would run out of stack, or a quadratic step out of time.
 
 import labelsets { Rule, Rules, Unusable }
+import ./helpers { numbered }
 
 const count = 100_000
-
-fn numbered(prefix: Str) -> List<Text> { List.filled_by(count, n => "{prefix}{n}") }
 
 test "a long chain of implications is followed to its end" {
   rules = Rules.new(List.filled_by(count, n => Rule.implies("a{n}", "a{n + 1}")))
@@ -13,32 +12,32 @@ test "a long chain of implications is followed to its end" {
 
 test "a long chain of retired names is followed to its end" {
   rules = Rules.new(List.filled_by(count, n => Rule.retired("a{n}", "a{n + 1}")))
-  expect rules.check(numbered("a")).labels() == ["a{count}"]
+  expect rules.check(numbered("a", count)).labels() == ["a{count}"]
 }
 
 test "very many retired names add nothing to the cost of a set, even if it answers to them all" {
   rules = Rules.new(List.filled_by(500_000, n => Rule.retired("a{n}", "a{n + 1}")))
-  for name in numbered("a") {
+  for name in numbered("a", count) {
     expect rules.check([name]).has("a0") and rules.apply([], add: ["a0"]).set.has(name)
   }
 }
 
 test "one edit can displace very many choices" {
   rules = Rules.new(List.filled_by(count, n => Rule.excludes("a{n}", "b{n}", :displace)))
-  outcome = rules.apply(numbered("a"), add: numbered("b"))
-  expect outcome.set.labels() == numbered("b") and outcome.displaced.size == count
+  outcome = rules.apply(numbered("a", count), add: numbered("b", count))
+  expect outcome.set.labels() == numbered("b", count) and outcome.displaced.size == count
 }
 
 test "a label that many choices imply can lose to many rivals at once" {
-  supports = numbered("a").map(label => Rule.implies(label, "hub"))
-  pairs = numbered("b").map(label => Rule.excludes("hub", label, :cascade))
-  outcome = Rules.new(supports + pairs).apply(numbered("a"), add: numbered("b"))
-  expect outcome.set.labels() == numbered("b") and outcome.displaced.size == count
+  supports = numbered("a", count).map(label => Rule.implies(label, "hub"))
+  pairs = numbered("b", count).map(label => Rule.excludes("hub", label, :cascade))
+  outcome = Rules.new(supports + pairs).apply(numbered("a", count), add: numbered("b", count))
+  expect outcome.set.labels() == numbered("b", count) and outcome.displaced.size == count
 }
 
 test "unusable is quick when many labels imply one that has many rivals" {
-  supports = numbered("a").map(label => Rule.implies(label, "hub"))
-  pairs = numbered("b").map(label => Rule.excludes("hub", label, :refuse))
+  supports = numbered("a", count).map(label => Rule.implies(label, "hub"))
+  pairs = numbered("b", count).map(label => Rule.excludes("hub", label, :refuse))
   rules = Rules.new(supports + pairs + [Rule.implies("a7", "b9")])
   expect rules.unusable().map(found => found.label) == ["a7"]
 }
@@ -78,23 +77,24 @@ test "unusable is quick on a tree that needs one child of every label" {
   })
 
   listed = Rules.new(tree() + groups).unusable()
-  expect listed.map(found => found.label).sorted() == (numbered("a")[1..] + ["a{count}"]).sorted()
+  expect listed.map(found => found.label).sorted()
+    == (numbered("a", count)[1..] + ["a{count}"]).sorted()
 }
 
 test "unusable is quick on one required group of very many options" {
-  expect Rules.new([:exactly_one("all", numbered("a"), :refuse)]).unusable() == []
+  expect Rules.new([:exactly_one("all", numbered("a", count), :refuse)]).unusable() == []
 }
 
 test "unusable is quick when very many options imply a label that has very many rivals" {
-  required = Rule.exactly_one("all", numbered("a"), :refuse)
-  supports = numbered("a").map(label => Rule.implies(label, "hub"))
-  pairs = numbered("b").map(label => Rule.excludes("hub", label, :refuse))
+  required = Rule.exactly_one("all", numbered("a", count), :refuse)
+  supports = numbered("a", count).map(label => Rule.implies(label, "hub"))
+  pairs = numbered("b", count).map(label => Rule.excludes("hub", label, :refuse))
   listed = Rules.new(supports + pairs + [required]).unusable()
-  expect listed.map(found => found.label).sorted() == numbered("b").sorted()
+  expect listed.map(found => found.label).sorted() == numbered("b", count).sorted()
 }
 
 test "unusable is quick when each of very many options implies its own in another group" {
   links = List.filled_by(count, n => Rule.implies("a{n}", "b{n}"))
-  groups = ["a", "b"].map(name => Rule.exactly_one(name, numbered(name), :refuse))
+  groups = ["a", "b"].map(name => Rule.exactly_one(name, numbered(name, count), :refuse))
   expect Rules.new(links + groups).unusable() == []
 }

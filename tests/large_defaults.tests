@@ -1,10 +1,9 @@
 // Fills so many groups that a quadratic step would run out of time.
 
 import labelsets { Rule, Rules }
+import ./helpers { numbered }
 
 const count = 50_000
-
-fn numbered(prefix: Str) -> List<Text> { List.filled_by(count, n => "{prefix}{n}") }
 
 // Each group's first default implies a hub, which has very many rivals, and a label of its own.
 fn many_groups(more: [Rule] = []) -> Rules {
@@ -26,15 +25,15 @@ fn many_groups(more: [Rule] = []) -> Rules {
 test "very many defaults can imply a label that has very many rivals" {
   rules = many_groups()
   set = rules.apply([], add: ["bug"]).set
-  expect set.reasons["hub"].implied_by_defaults == numbered("first")
+  expect set.reasons["hub"].implied_by_defaults == numbered("first", count)
   expect rules.check(set.chosen()) == set
   expect rules.apply([], remove: ["hub"]) fails :comes_with_default("hub", groups)
-    and groups == numbered("group")
+    and groups == numbered("group", count)
 }
 
 test "very many defaults can be kept out by one choice" {
   choice: Text = each("rival{count - 1}", "spoiler")
-  expect many_groups().check([choice]).labels() == [choice] + numbered("second")
+  expect many_groups().check([choice]).labels() == [choice] + numbered("second", count)
 }
 
 test "very many defaults can clash by themselves, through labels that have very many rivals" {
@@ -42,11 +41,11 @@ test "very many defaults can clash by themselves, through labels that have very 
   second_hub = List.filled_by(count, n => Rule.implies("first{n}", "other hub"))
     + List.filled_by(count, n => Rule.excludes("other hub", "rival{n}", :refuse))
     + [Rule.excludes("hub", "other hub", :refuse)]
-  expect many_groups(each(links, second_hub)).check([]).labels() == numbered("second")
+  expect many_groups(each(links, second_hub)).check([]).labels() == numbered("second", count)
 }
 
 test "one group can have very many defaults" {
-  options = numbered("option")
+  options = numbered("option", count)
   pairs = options[..count - 1].map(option => Rule.excludes(option, "spoiler", :refuse))
   rules = Rules.new(pairs + [:exactly_one("all", options, :refuse), :defaults("all", options)])
   expect rules.check(["spoiler"]).labels() == ["spoiler", "option{count - 1}"]
@@ -54,18 +53,19 @@ test "one group can have very many defaults" {
 
 test "very many groups can be reset at once" {
   rules = many_groups()
-  expect rules.apply(numbered("second"), reset: numbered("group")).set == rules.check([])
+  expect rules.apply(numbered("second", count), reset: numbered("group", count)).set
+    == rules.check([])
 }
 
 test "a group with very many saved options can be reset, however often it's named" {
-  options = numbered("option")
+  options = numbered("option", count)
   rules = Rules.new([:exactly_one("all", options, :refuse), :defaults("all", ["option7"])])
   set = rules.apply(options, reset: options.map(_ => "all")).set
   expect set.chosen() == [] and set.labels() == ["option7"]
 }
 
 test "a label that's reset can give way in very many groups that refuse" {
-  pairs = numbered("rival").map(label => Rule.excludes("closed", label, :refuse))
+  pairs = numbered("rival", count).map(label => Rule.excludes("closed", label, :refuse))
   rules = Rules.new(
     pairs + [
       :exactly_one("status", ["open", "closed"], :refuse),
@@ -75,6 +75,6 @@ test "a label that's reset can give way in very many groups that refuse" {
     ]
   )
 
-  outcome = rules.apply(["fixed"], add: numbered("rival"), reset: ["status"])
-  expect outcome.set.labels() == numbered("rival") + ["open"]
+  outcome = rules.apply(["fixed"], add: numbered("rival", count), reset: ["status"])
+  expect outcome.set.labels() == numbered("rival", count) + ["open"]
 }

@@ -1,11 +1,7 @@
 // Which fault an edit is refused for, and which choices the refusal names.
 
 import labelsets { BadRule, Policy, Rules }
-
-fn refusal_of(rules: Rules, chosen: [Text], add: [Text], remove: [Text] = []) -> Text {
-  _ = rules.apply(chosen, add, remove) catch refusal { return "{refusal}" }
-  "accepted"
-}
+import ./helpers { refusal_of }
 
 test "an edit with every fault is refused for each in turn, as the earlier ones are mended" {
   rules = Rules.new([

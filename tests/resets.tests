@@ -1,29 +1,14 @@
-import labelsets { Displaced, LabelSet, Renamed, Rule, Rules }
-
-const declared: List<Rule> = [
-  :exactly_one("priority", ["low", "normal", "high"], :displace),
-  :exactly_one("status", ["open", "closed"], :refuse),
-  :exactly_one("audience", ["public", "staff", "legal"], :refuse),
-  :implies("open", "active"),
-  :implies("closed", "archived"),
-  :excludes("security", "public", :refuse),
-  :retired("urgent", "high"),
-  :defaults("priority", ["normal"]),
-  :defaults("status", ["open"]),
-  :defaults("audience", ["public", "staff"]),
-]
-
-fn tickets(more: [Rule] = []) -> Rules { Rules.new(declared + more) }
-
-fn shown(set: LabelSet) -> List<Text> { set.reasons.map((label, reason) => "{label}: {reason}") }
+import labelsets { Displaced, Renamed, Rule, Rules }
+import ./helpers { shown, tickets, usual_defaults }
 
 test "a reset takes out the group's label, under any name, and the default returns" {
-  outcome = tickets().apply(["bug", "high"], reset: ["priority"])
+  rules = tickets([:retired("urgent", "high")])
+  outcome = rules.apply(["bug", "high"], reset: ["priority"])
   expect outcome.set.chosen() == ["bug"] and not outcome.set.has("high")
   expect "{outcome.set.reasons["normal"]}" == "default for priority"
   expect outcome.displaced == [] and outcome.renamed == []
 
-  by_old_name = tickets().apply(["bug", "urgent"], reset: ["priority"])
+  by_old_name = rules.apply(["bug", "urgent"], reset: ["priority"])
   expect by_old_name.set == outcome.set and by_old_name.displaced == []
   expect by_old_name.renamed == [Renamed { name: "urgent", replacement: "high" }]
 }
@@ -38,7 +23,8 @@ test "a default that was picked by hand can be reset, but not removed" {
 }
 
 test "what only the old label implied goes with it" {
-  expect shown(tickets().apply(["closed", "low"], reset: ["status"]).set) == [
+  rules = tickets([:implies("closed", "archived")])
+  expect shown(rules.apply(["closed", "low"], reset: ["status"]).set) == [
     "low: chosen",
     "open: default for status",
     "active: implied by default open",
@@ -104,7 +90,7 @@ test "only a required group with defaults can be reset" {
   rules = tickets([:at_most_one("kind", ["bug"], :refuse)])
   expect rules.apply([], reset: [name]) fails refusal and "{refusal}" == "{name} has no default"
 
-  without = Rules.new(declared.filter(rule => rule is not :defaults("status", _)))
+  without = tickets(defaults: usual_defaults.filter(rule => rule is not :defaults("status", _)))
   expect without.apply(["open"], reset: ["status"]) fails :no_default("status")
 }
 
@@ -121,7 +107,7 @@ test "a reset means the required group, even if a pair or a retired label shares
 }
 
 test "a reset is refused while a choice that stays implies the group's label" {
-  rules = tickets([:implies("outage", "high"), :implies("routine", "normal")])
+  rules = tickets([:implies("routine", "normal")])
   saved: List<Text> = each(["outage"], ["high", "outage"])
   add = each(List<Text>(), ["low"])
   expect rules.apply(saved, add, reset: ["priority"]) fails :still_implied("high", ["outage"])
@@ -204,7 +190,7 @@ test "a group that cascades still drops the choices that imply a label that's re
 }
 
 test "the additions may bring back the label that's reset" {
-  rules = tickets([:implies("outage", "high")])
+  rules = tickets()
   expect rules.apply(["high"], add: ["outage"], reset: ["priority"]).set == rules.check(["outage"])
   expect rules.apply(["outage"], add: ["high"], reset: ["priority"]).set
     == rules.check(["outage", "high"])

@@ -3,13 +3,12 @@
 // "b".
 
 import labelsets { Policy, Rule, Rules }
+import ./helpers { numbered }
 
 const count = 50_000
 
 type Links = into_hub | out_of_hub | chain_from_hub
 type Rivalry = pairs | hub_against_each | each_against_one | one_group
-
-fn numbered(prefix: Str) -> List<Text> { List.filled_by(count, n => "{prefix}{n}") }
 
 fn Links.rules(self) -> List<Rule> {
   List.filled_by(count, n => match self {
@@ -24,15 +23,15 @@ fn Rivalry.rules(self, policy: Policy) -> List<Rule> {
     :pairs => List.filled_by(count, n => Rule.excludes("a{n}", "b{n}", policy))
     :hub_against_each => List.filled_by(count, n => Rule.excludes("hub", "b{n}", policy))
     :each_against_one => List.filled_by(count, n => Rule.excludes("a{n}", "b0", policy))
-    :one_group => [Rule.at_most_one("all", numbered("b") + ["hub"], policy)]
+    :one_group => [Rule.at_most_one("all", numbered("b", count) + ["hub"], policy)]
   }
 }
 
 test "an edit is quick on rules of any shape" {
   (links, rivalry, policy) = (each(Links.all), each(Rivalry.all), each(Policy.all))
   rules = Rules.new(links.rules() + rivalry.rules(policy))
-  chosen: List<Text> = if links == :into_hub { numbered("a") } else { ["hub"] }
-  add: List<Text> = if rivalry == :one_group { ["b0"] } else { numbered("b") }
+  chosen: List<Text> = if links == :into_hub { numbered("a", count) } else { ["hub"] }
+  add: List<Text> = if rivalry == :one_group { ["b0"] } else { numbered("b", count) }
   expect rules.check(chosen).labels().size == count + 1
 
   is_hub_contested = rivalry is :hub_against_each | :one_group
@@ -54,8 +53,8 @@ test "unusable is quick on rules of any shape, but for a chain with a group at e
 
   spoiled: List<Text> = match (links, rivalry) {
     (:into_hub, :pairs) => ["a0"]
-    (:into_hub, :each_against_one) => numbered("a")
-    (:into_hub, :hub_against_each | :one_group) => numbered("a") + ["hub"]
+    (:into_hub, :each_against_one) => numbered("a", count)
+    (:into_hub, :hub_against_each | :one_group) => numbered("a", count) + ["hub"]
     (:out_of_hub | :chain_from_hub, _) => ["hub"]
   }
 
@@ -69,11 +68,11 @@ test "unusable is quick on the same shapes when a set needs one of the rivals" {
 
   ruling_out: List<Text> = match (links, rivalry) {
     (_, :each_against_one) | (:into_hub, :pairs) => []
-    (:into_hub, :hub_against_each | :one_group) => numbered("a") + ["hub"]
+    (:into_hub, :hub_against_each | :one_group) => numbered("a", count) + ["hub"]
     (:out_of_hub | :chain_from_hub, _) => ["hub"]
   }
 
-  required = Rule.exactly_one("required", numbered("b"), :refuse)
+  required = Rule.exactly_one("required", numbered("b", count), :refuse)
   rules = Rules.new(links.rules() + rivalry.rules(:refuse) + [required])
   expect rules.unusable().map(found => found.label).sorted() == ruling_out.sorted()
 }

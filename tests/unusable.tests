@@ -1,4 +1,5 @@
 import labelsets { Conflict, Policy, Reason, Rival, Rule, Rules, Unusable }
+import ./helpers { expect_ruling_out }
 
 test "a label that implies its own rival is unusable, and the rival isn't" {
   rules = Rules.new([:implies("a", "b"), :excludes("a", "b", each(Policy.all))])
@@ -56,19 +57,13 @@ fn private_drafts(policy: Policy, others: [Text] = []) -> List<Rule> {
   ]
 }
 
-// No order is promised among these entries, so give the labels sorted.
-fn expect_for_channel(listed: [Unusable], labels: [Text]) {
-  expect listed.sorted_by(found => found.label)
-    == labels.map(label => Unusable { label, cause: :rules_out("channel") })
-}
-
 test "a label that rules out every option of a required group is unusable" {
   rules = Rules.new(private_drafts(each(Policy.all)))
   expect rules.check(["draft"]) fails :missing("channel", _)
   expect rules.check(["draft", each("web", "print")]) fails :conflict(_)
 
   listed = rules.unusable()
-  expect_for_channel(listed, ["draft", "private"])
+  expect_ruling_out(listed, "channel", ["draft", "private"])
   expect listed.any(found => "{found}" == "draft is unusable: it rules out every option of channel")
 }
 
@@ -81,7 +76,7 @@ test "an option that clashes by itself saves no label, and is listed first" {
   listed = Rules.new(declared + [Rule.implies("email", "web")]).unusable()
   expect "{listed[0]}"
     == "email is unusable: email (chosen) and web (implied by email) exclude each other in channel"
-  expect_for_channel(listed[1..], ["draft", "private"])
+  expect_ruling_out(listed[1..], "channel", ["draft", "private"])
 }
 
 test "a label can rule out what the options imply, and is listed by its current name" {
@@ -94,7 +89,7 @@ test "a label can rule out what the options imply, and is listed by its current 
     :retired("wip", "draft"),
   ])
 
-  expect_for_channel(rules.unusable(), ["draft"])
+  expect_ruling_out(rules.unusable(), "channel", ["draft"])
 }
 
 test "an option of one required group can rule out another group" {
@@ -106,7 +101,7 @@ test "an option of one required group can rule out another group" {
     :excludes("archived", "print", policy),
   ])
 
-  expect_for_channel(rules.unusable(), ["archived"])
+  expect_ruling_out(rules.unusable(), "channel", ["archived"])
 }
 
 test "a label that clashes by itself is listed only for its conflict" {
@@ -114,7 +109,7 @@ test "a label that clashes by itself is listed only for its conflict" {
   listed = Rules.new(private_drafts(each(Policy.all)) + leaks).unusable()
   expect listed[0].label == "leak"
   expect listed[0].cause is :conflict(conflict) and conflict.group == "private/web"
-  expect_for_channel(listed[1..], ["draft", "private"])
+  expect_ruling_out(listed[1..], "channel", ["draft", "private"])
 }
 
 test "a required group whose options all clash by themselves puts no other label on the list" {
