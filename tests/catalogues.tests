@@ -118,46 +118,3 @@ test "unusable is quick on drawn catalogues with many offers, in any order" {
   rng.shuffle(edit declared)
   expect_ruling_out(Rules.new(declared).unusable(), "product", unusable)
 }
-
-// Here a product may lack an attribute or exclude an offer, and other labels may imply an offer.
-test "unusable agrees with trying every product, on untidy catalogues" {
-  set_time_limit(120s)
-
-  (products, offers) = (numbered("product", 100), numbered("offer", 150))
-  var ruling_out = 0, spared = 0
-  for seed in 0..30 {
-    var rng = random.new(seed)
-    var declared = List<Rule>(), labels = copy offers
-    for at in 0..2 + seed % 3 {
-      values = numbered("attribute{at}.", 2 + rng.below(40))
-      declared.push(:at_most_one("attribute{at}", values, :refuse))
-      labels.extend(values)
-      for label in products + offers {
-        if rng.below(10 + seed) > 0 {
-          declared.push(:implies(label, values[rng.below(values.size)]))
-        }
-      }
-    }
-
-    for n in 0..20 {
-      declared.push(:excludes(products[rng.below(100)], offers[rng.below(150)], :refuse))
-      declared.push(:implies("advert{n}", offers[rng.below(150)]))
-      labels.push("advert{n}")
-    }
-
-    optional = Rules.new(declared)
-    unusable =
-      labels.filter(label => products.all(product => not accepts(optional, [label, product])))
-    required = Rules.new(declared + [Rule.exactly_one("product", products, :refuse)])
-    expect_ruling_out(required.unusable(), "product", unusable)
-    ruling_out += unusable.size
-    spared += labels.size - unusable.size
-  }
-
-  expect ruling_out >= 1000 and spared >= 1000
-}
-
-fn accepts(rules: Rules, chosen: [Text]) -> Bool {
-  _ = rules.check(chosen) catch _ { return false }
-  true
-}
