@@ -124,7 +124,7 @@ type Fault =
   | comes_with_default
   | missing
 
-// The faults are tried in the order that NOTES.md gives.
+// The faults are tried in the order that README.md gives.
 spec fn Edit.first_fault(self) -> Fault? {
   if any name in @reset { not @rules.can_reset(name) } { return :no_default }
   if any label: Text { @removes(label) and @adds(label) } { return :added_and_removed }
