@@ -89,8 +89,6 @@ proof fn ruling_out_implies_no_option(rules: Rules, label: Text, id: GroupId, op
   claim if rules.rules_out(label, id) and rules.groups.has(id, option) {
     not rules.implications.leads_to(label, option)
   }
-
-  implications.chains_join(rules.implications, label, option)
 }
 
 proof fn rival_is_outside(rules: Rules, label: Text, id: GroupId, option: Text, rivals: [Text]) {

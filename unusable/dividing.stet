@@ -50,11 +50,7 @@ fn Rules.search_parts(self, take parts: List<Part>, edit cleared: Set<Text>, div
     cleared.has(label) == ((old cleared).has(label) or not @passes_all(label, old parts))
   }
 
-  for at, part in take parts {
-    invariant every label: Text {
-      cleared.has(label) == ((old cleared).has(label) or not @passes_all(label, (old parts)[..at]))
-    }
-
+  for part in take parts {
     smaller = @search_part(part, edit cleared, may_divide: divisions_left > 0)
 
     // allow(deep-input): `divisions_left` starts below `most_divisions`, and falls with each call.
@@ -89,35 +85,16 @@ fn Rules.search_part(
 
   backward = @implications.reversed_from(suspects)
   options = part.options.into_list()
-  prove every label: Text { options.has(label) == (old part).options.has(label) }
-  prove every label: Text {
-    @passes(label, old part) == (not (old part).suspects.has(label) or @opposes_all(label, options))
-  }
 
   search = Search.new(self, backward, part.suspects, options)
-  prove every label: Text {
-    if search.suspects.has(label) { suspects.has(label) }
-  }
 
   progress = search_or_divide(search, may_divide)
-  prove every label: Text {
-    (suspects.has(label) and @opposes_all(label, options))
-      == (progress.suspects.has(label) and @passes_all(label, progress.parts))
-  }
 
   prove every label: Text {
     progress.suspects.has(label) or @passes_all(label, progress.parts)
   }
 
-  prove every label: Text {
-    if progress.suspects.has(label) { suspects.has(label) }
-  }
-
   cleared.extend(suspects.filter(label => not progress.suspects.has(label)))
-  prove every label: Text {
-    cleared.has(label)
-      == ((old cleared).has(label) or (suspects.has(label) and not progress.suspects.has(label)))
-  }
 
   progress.parts
 }

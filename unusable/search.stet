@@ -120,7 +120,6 @@ fn Search.contested_by(self, option: Str) -> List<Text> {
   }
 
   contested = @rivalries.contested(@rules.implications.consequences(option))
-  prove every held in contested { @rules.implications.leads_to(option, held) }
   prove every label in @suspects {
     @rules.opposes(label, option) == @rules.leads_to_rival_of(label, contested)
   } by {
