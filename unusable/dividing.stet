@@ -77,25 +77,20 @@ fn Rules.search_part(
   part.suspects.retain(label => not cleared.has(label))
   if part.suspects.is_empty() { return [] }
 
-  // A search back through all of the implications would visit the labels of other parts too.
   suspects = part.suspects.keys()
   prove every label: Text {
     suspects.has(label) == ((old part).suspects.has(label) and not cleared.has(label))
   }
 
+  // A search back through all of the implications would visit the labels of other parts too.
   backward = @implications.reversed_from(suspects)
   options = part.options.into_list()
-
-  search = Search.new(self, backward, part.suspects, options)
-
-  progress = search_or_divide(search, may_divide)
-
+  progress = search_or_divide(Search.new(self, backward, part.suspects, options), may_divide)
   prove every label: Text {
     progress.suspects.has(label) or @passes_all(label, progress.parts)
   }
 
   cleared.extend(suspects.filter(label => not progress.suspects.has(label)))
-
   progress.parts
 }
 
@@ -150,7 +145,7 @@ fn Search.most_decisive_group(self) -> GroupId? {
 }
 
 // Splits the rivals in half. Each suspect and each option leads to the first half, the second or
-// neither. A pair that leads to opposite halves needs no search, since its labels are rivals. The
+// neither. A pair that leads to opposite halves needs no search, since it has two rivals. The
 // four parts cover the other seven kinds of pair, as numbered here.
 //
 //                        option

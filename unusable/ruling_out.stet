@@ -1,4 +1,6 @@
 // A step of `unusable`, which finds the labels that rule out every option of a required group.
+// For each group it picks some suspects, which are the only labels that could, and then searches
+// those.
 
 part of labelsets
 

@@ -88,7 +88,7 @@ fn Search.new(
 
 fn Search.is_done(self) -> Bool { @untried.is_empty() or @suspects.is_empty() }
 
-// Tries each option in turn. It pauses if it's past the limit, and has more labels to visit.
+// Tries each option in turn. Once it's past the limit, it pauses at the first that needs more work.
 fn Search.run(edit self, visit_limit: Int? = none) {
   claim visit_limit is not none or @is_done()
   claim every option in @untried { (old @untried).has(option) }
